@@ -1,0 +1,67 @@
+// Splits a line of a tally into words that remember where they were.
+import unicode
+
+// Why a line can't be used. Columns count characters, from 1.
+pub data Mistake { column: Int, reason: Text }
+
+// `lower` is for matching keywords and units, which may be written in any case.
+pub data Word { text: Text, lower: Text, column: Int }
+
+// The words of one line, and how many of them have been read.
+pub type Words { pub readonly all: List<Word>, pub readonly at: Size = 0, end_column: Int }
+  where at <= all.size
+
+// A comment is a line that starts with #, or the rest of a line after a # that stands alone. Any
+// other # is kept, so that "boat Tern #2" isn't taken for "boat Tern".
+pub fn Words.new(line: Str) -> Words {
+  var all = List<Word>(), rest = line, column = 1
+  loop {
+    (gap, from_word) = unicode.split_prefix_where(rest, c => c.is_space())
+    (text, after) = unicode.split_prefix_where(from_word, c => not c.is_space())
+    if text.is_empty() or text == "#" or (all.is_empty() and text.starts_with("#")) { break }
+    column += gap.char_count()
+    all.push(Word { text, lower: text.lower_ascii(), column })
+    column += text.char_count()
+    rest = after
+  }
+
+  Words { all, end_column: column }
+}
+
+pub fn Words.next(edit self) -> Word? {
+  word = try @all.get(@at)
+  @at += 1
+  word
+}
+
+// Moves past the next word only if it's `keyword`.
+pub fn Words.accept(edit self, keyword: Str) -> Bool {
+  if @at == @all.size or @all[@at].lower != keyword { return false }
+  @at += 1
+  true
+}
+
+// `wanted` describes the word, for the message if the line has ended.
+pub fn Words.demand(edit self, wanted: Str) -> Word {
+  @next() else fail Mistake { column: @end_column, reason: "expected {wanted}, but the line ends" }
+}
+
+pub fn Word.mistake(self, reason: Str) -> Mistake { Mistake { column: @column, reason } }
+
+pub fn Word.unexpected(self, wanted: Str) -> Mistake {
+  @mistake("expected {wanted}, but found \"{@text}\"")
+}
+
+// An invisible character would make two names that look alike differ, and hide an overlap. So would
+// U+FFFD, which stands in for bytes that weren't UTF-8.
+pub fn Words.check_readable(self) {
+  for word in @all {
+    if word.text.char_list().any(c => is_unreadable(c)) {
+      fail word.mistake("this word has a character that's invisible or isn't UTF-8")
+    }
+  }
+}
+
+fn is_unreadable(c: Char) -> Bool {
+  c == '\u{fffd}' or c.is_unsafe_to_print() or unicode.is_default_ignorable(c)
+}
