@@ -1,0 +1,137 @@
+// Reads one line of a tally, which is either of these:
+//
+//   boat Sea Otter
+//   rope A1 0-50m wet 400kg drained 340kg loss 15% of wet spoiled 4% of drained
+//
+// Whether an entry's figures make sense together is left to the reconcile module.
+import ./units { Basis, Kg, Metres, Percent }
+import ./words { Mistake, Word, Words }
+
+// Distances along a rope.
+pub data Span { start: Metres, end: Metres } where 0 <= start < end
+
+pub type Weight = Kg where it > 0
+
+// A percentage can't be held without the weight that it's a share of.
+pub data Share { percent: Percent, of: Basis } where percent >= 0
+
+pub type Field = wet | drained | loss | spoiled
+
+pub data Figures {
+  wet: Weight? = none,
+  drained: Weight? = none,
+  loss: Share? = none,
+  spoiled: Share? = none,
+}
+
+// `columns` says where each field that was given begins.
+pub data WrittenEntry { rope: Text, span: Span, figures: Figures, columns: Map<Field, Int> }
+
+// Reads what follows the word "boat".
+pub fn read_boat(edit line: Words) -> Text {
+  var name = read_name(edit line, "the boat's name")
+  while line.all.get(line.at) is some(word) {
+    // Otherwise an entry on this line would vanish into the name.
+    if word.lower == "rope" and line.at + 1 < line.all.size {
+      fail word.mistake("an entry needs a line of its own")
+    }
+
+    name.add(" {read_name(edit line, "the boat's name")}")
+  }
+
+  name
+}
+
+// Reads what follows the word "rope".
+pub fn read_entry(edit line: Words) -> WrittenEntry {
+  rope = read_name(edit line, "the rope's name")
+  span = read_span(edit line)
+  var figures = Figures {}, columns = Map<Field, Int>()
+  while line.next() is some(word) {
+    field = Field.from_name(word.lower) else fail unknown_field(word)
+    if columns.has(field) { fail word.mistake("\"{field.name}\" is given twice") }
+    columns[field] = word.column
+    match field {
+      :wet => figures.wet = read_weight(edit line)
+      :drained => figures.drained = read_weight(edit line)
+      :loss => figures.loss = read_share(edit line)
+      :spoiled => figures.spoiled = read_share(edit line)
+    }
+  }
+
+  WrittenEntry { rope, span, figures, columns }
+}
+
+fn unknown_field(word: Word) -> Mistake {
+  if not word.text.has('%') { return word.unexpected("wet, drained, loss or spoiled") }
+  word.mistake("{word.text} needs a name and a weight, as in \"loss 15% of wet\"")
+}
+
+fn read_name(edit line: Words, wanted: Str) -> Text {
+  word = line.demand(wanted)
+  if word.text.has('%') { fail word.unexpected(wanted) }
+  word.text
+}
+
+fn read_span(edit line: Words) -> Span {
+  wanted = "a span such as 0-50m"
+  word = line.demand(wanted)
+  range = with_unit(edit line, word, "m") else fail word.unexpected(wanted)
+  (first, some(second)) = range.cut('-') else fail word.unexpected(wanted)
+  start = number_in<Metres>(word, first.trim_suffix("m"))
+  end = number_in<Metres>(word, second)
+  if end <= start { fail word.mistake("a span has to end after it starts") }
+  Span { start, end }
+}
+
+fn read_weight(edit line: Words) -> Weight {
+  wanted = "a weight such as 412.5kg or 1.2t"
+  word = line.demand(wanted)
+  weight = if with_unit(edit line, word, "kg") is some(kilograms) {
+    number_in<Kg>(word, kilograms)
+  } else if with_unit(edit line, word, "t") is some(tonnes) {
+    number_in<Kg>(word, tonnes).mul_div(1000, 1, :down) else fail bad_number(word, :too_large)
+  } else {
+    fail word.unexpected(wanted)
+  }
+
+  Weight.of(weight) else fail word.mistake("a weight can't be 0; leave out one that wasn't taken")
+}
+
+fn read_share(edit line: Words) -> Share {
+  // A percentage is only accepted if it ends with "of" and the weight that it's then a share of.
+  claim if succeeds {
+    line.at >= old line.at + 3
+      and line.all[line.at - 2].lower == "of"
+      and line.all[line.at - 1].lower == if result.of is :wet { "wet" } else { "drained" }
+  }
+
+  wanted = "a percentage such as 15% of wet"
+  word = line.demand(wanted)
+  digits = with_unit(edit line, word, "%") else fail word.unexpected(wanted)
+  percent = number_in<Percent>(word, digits)
+
+  // "of" can't be optional, since the "wet" in "loss 15% wet 400kg" begins the next field.
+  if line.accept("of") {
+    if line.accept("wet") { return Share { percent, of: :wet } }
+    if line.accept("drained") { return Share { percent, of: :drained } }
+  }
+
+  fail word.mistake(
+    "{digits}% doesn't say which weight it's a share of; add \"of wet\" or \"of drained\""
+  )
+}
+
+// Returns `word` without its unit, which may also be the next word, or none if the unit is missing.
+fn with_unit(edit line: Words, word: Word, unit: Str) -> Text? {
+  if word.lower.strip_suffix(unit) is some(number) { return number }
+  if line.accept(unit) { word.lower } else { none }
+}
+
+fn number_in<D: Decimal>(word: Word, digits: Str) -> D {
+  units.read_number<D>(digits) catch e { fail bad_number(word, e) }
+}
+
+fn bad_number(word: Word, error: units.NumberError) -> Mistake {
+  word.mistake("can't read \"{word.text}\": {error.advice}")
+}

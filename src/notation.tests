@@ -1,0 +1,73 @@
+fn entry(text: Str) -> WrittenEntry {
+  var line = Words(text)
+  expect line.accept("rope")
+  read_entry(edit line)
+}
+
+fn mistake_in(text: Str) -> Text {
+  _ = entry(text) catch e { return "{e.column}: {e.reason}" }
+  "accepted"
+}
+
+fn boat(text: Str) -> Text {
+  var line = Words(text)
+  expect line.accept("boat")
+  read_boat(edit line)
+}
+
+expect boat("boat  Sea   Otter # Ann's") == "Sea Otter"
+expect boat("boat Old Rope") == "Old Rope"
+expect boat("boat") fails Mistake { column: 5, .. }
+expect boat("boat Tern rope A1 0-50m wet 4kg") fails Mistake { column: 11, .. }
+expect boat("boat Tern loss 15%") fails Mistake { column: 16, .. }
+
+test "an entry is read whatever its order, case and spacing" {
+  read = entry(
+    each(
+      "rope A1 2.5-50m wet 1200kg drained 900.5kg loss 25% of wet spoiled 4.25% of drained",
+      "Rope A1 2.5m-50M spoiled 4.25% OF Drained loss 25% of wet drained 900.5KG wet 1.2t",
+      "rope A1 2.5-50 m wet 1.2 t drained 900.5 kg loss 25 % of wet spoiled 4.25 % of drained",
+    )
+  )
+
+  expect read.rope == "A1"
+  expect read.span == Span { start: 2.5, end: 50 }
+  expect read.figures == Figures {
+    wet: 1200,
+    drained: 900.5,
+    loss: Share { percent: 25, of: :wet },
+    spoiled: Share { percent: 4.25, of: :drained },
+  }
+}
+
+test "a percentage has to say which weight it's a share of" {
+  field = each("loss   ", "spoiled")
+  rest = each("", "of", "of total", "wet", "wet 400kg", "drained", "# of wet", "of wetter")
+  expect mistake_in("rope A1 0-50m {field} 15% {rest}")
+    == `23: 15% doesn't say which weight it's a share of; add "of wet" or "of drained"`
+}
+
+test "each mistake has its column and its reason" {
+  (text, expected) = each(
+    ("rope", "5: expected the rope's name, but the line ends"),
+    ("rope A1 wet 4kg", `9: expected a span such as 0-50m, but found "wet"`),
+    ("rope A1 0-50", `9: expected a span such as 0-50m, but found "0-50"`),
+    ("rope A1 50m", `9: expected a span such as 0-50m, but found "50m"`),
+    ("rope A1 50-0m", "9: a span has to end after it starts"),
+    ("rope A1 5-5m", "9: a span has to end after it starts"),
+    ("rope A1 0-5m wet 4", `18: expected a weight such as 412.5kg or 1.2t, but found "4"`),
+    ("rope A1 0-5m wet 4lb", `18: expected a weight such as 412.5kg or 1.2t, but found "4lb"`),
+    ("rope A1 0-5m wet 0kg", "18: a weight can't be 0; leave out one that wasn't taken"),
+    ("rope A1 0-5m wet 9000000000000000t", `18: can't read "9000000000000000t": it's too large`),
+    ("rope A1 0-5m wet 4kg wet 4kg", `22: "wet" is given twice`),
+    ("rope A1 0-5m los 4% of wet", `14: expected wet, drained, loss or spoiled, but found "los"`),
+    ("rope A1 0-5m wet 4kg 15%", `22: 15% needs a name and a weight, as in "loss 15% of wet"`),
+    ("rope A1 0-5m loss 15", `19: expected a percentage such as 15% of wet, but found "15"`),
+    (
+      "rope A1 0-5m wet 1,200kg",
+      `18: can't read "1,200kg": write digits, with a point for any decimals and no commas`,
+    ),
+  )
+
+  expect mistake_in(text) == expected
+}
