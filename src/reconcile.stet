@@ -1,0 +1,167 @@
+// Checks an entry's weights and percentages against each other, and works out what it yielded.
+import ./notation { Field, Figures, Share, Weight }
+import ./units { Basis, Kg, Percent }
+
+// 100%, in the thousandths that a Percent counts.
+const whole = 100_000
+
+// In percentage points, of whichever weight the loss names.
+pub type Tolerance = Percent where it >= 0
+
+// A weight that wasn't weighed was worked out from the other one and the loss. `spoiled` is a part
+// of `weight`.
+pub data Amount { weight: Kg, is_weighed: Bool, spoiled: Kg = 0 } where 0 <= spoiled <= weight
+
+pub data Crop { wet: Amount?, drained: Amount? }
+
+pub type Mismatch =
+  | no_weight
+  | gained_weight
+  | lost_everything
+  | loss_disagrees(wet: Weight, drained: Weight, loss: Share)
+  | too_large
+  | spoiled_over_whole
+  | spoiled_of_unknown(Basis)
+
+pub fn reconcile(figures: Figures, tolerance: Tolerance) -> Crop {
+  // Weights that disagree with the stated loss are refused, and those that agree aren't refused for
+  // disagreeing.
+  claim if disagrees(figures, tolerance) { fails }
+  claim if fails :loss_disagrees(_, _, _) { disagrees(figures, tolerance) }
+
+  // A weight that was written is kept exactly, on its own side, and no other passes for weighed.
+  claim if succeeds {
+    keeps(result.wet, figures.wet) and keeps(result.drained, figures.drained)
+  }
+
+  // Draining never adds weight, even to a figure that was worked out.
+  claim if succeeds and result.wet is some(wet) and result.drained is some(drained) {
+    drained.weight <= wet.weight
+  }
+
+  crop = weigh(figures, tolerance)
+  spoiled = figures.spoiled else return crop
+  match spoiled.of {
+    :wet => Crop { ..crop, wet: spoil(crop.wet, spoiled) }
+    :drained => Crop { ..crop, drained: spoil(crop.drained, spoiled) }
+  }
+}
+
+// The true loss is 100 * (wet - drained) / base percent, which has to be within the tolerance of
+// the stated one. Each side is multiplied by the base here, so that nothing is rounded.
+spec fn disagrees(figures: Figures, tolerance: Tolerance) -> Bool {
+  wet = figures.wet else return false
+  drained = figures.drained else return false
+  loss = figures.loss else return false
+  base = if loss.of is :wet { wet.units } else { drained.units }
+  not ((loss.percent.units - tolerance.units) * base
+    <= 100_000 * (wet.units - drained.units)
+    <= (loss.percent.units + tolerance.units) * base)
+}
+
+spec fn keeps(amount: Amount?, written: Weight?) -> Bool {
+  match amount {
+    some(kept) => if kept.is_weighed { written == kept.weight } else { written is none }
+    none => written is none
+  }
+}
+
+fn weigh(figures: Figures, tolerance: Tolerance) -> Crop {
+  if figures.loss is some(loss) and loss.of is :wet and loss.percent >= 100 {
+    fail Mismatch.lost_everything
+  }
+
+  match (figures.wet, figures.drained) {
+    (none, none) => fail Mismatch.no_weight
+    (some(wet), none) => Crop { wet: weighed(wet), drained: work_out(wet, :wet, figures.loss) }
+    (none, some(drained)) => {
+      Crop { wet: work_out(drained, :drained, figures.loss), drained: weighed(drained) }
+    }
+    (some(wet), some(drained)) => {
+      if drained > wet { fail Mismatch.gained_weight }
+      if figures.loss is some(loss) and not agrees(wet, drained, loss, tolerance) {
+        fail Mismatch.loss_disagrees(wet, drained, loss)
+      }
+
+      Crop { wet: weighed(wet), drained: weighed(drained) }
+    }
+  }
+}
+
+fn weighed(weight: Weight) -> Amount { Amount { weight, is_weighed: true } }
+
+fn base_of(wet: Weight, drained: Weight, basis: Basis) -> Weight {
+  match basis {
+    :wet => wet
+    :drained => drained
+  }
+}
+
+fn agrees(wet: Weight, drained: Weight, loss: Share, tolerance: Tolerance) -> Bool {
+  base = i128(base_of(wet, drained, loss.of).units)
+  gap = i128((wet - drained).units) * whole - base * loss.percent.units
+  max(gap, -gap) <= base * tolerance.units
+}
+
+// Returns the other weight to the nearest gram, or none if there's no loss to work it out from.
+fn work_out(known: Weight, known_basis: Basis, stated_loss: Share?) -> Amount? {
+  loss = try stated_loss
+
+  // A loss fixes the ratio of wet to drained: 20% of wet is 100 to 80, and of drained 120 to 100.
+  (wet_parts, drained_parts) = match loss.of {
+    :wet => (whole, whole - loss.percent.units)
+    :drained => (loss.percent.units.checked_add(whole) else fail Mismatch.too_large, whole)
+  }
+
+  other = match known_basis {
+    :wet => known.mul_div(drained_parts, wet_parts, :half_up)
+    :drained => known.mul_div(wet_parts, drained_parts, :half_up)
+  }
+
+  Amount { weight: other else fail Mismatch.too_large, is_weighed: false }
+}
+
+fn spoil(known: Amount?, share: Share) -> Amount {
+  amount = known else fail Mismatch.spoiled_of_unknown(share.of)
+  if share.percent > 100 { fail Mismatch.spoiled_over_whole }
+  spoiled = amount.weight.mul_div(share.percent.units, whole, :half_up) else never
+  Amount { ..amount, spoiled }
+}
+
+// The field to point at, or none if it's the whole entry that's wrong.
+pub fn Mismatch.field(self) -> Field? {
+  match self {
+    :no_weight => none
+    :gained_weight => :drained
+    :lost_everything | :loss_disagrees(_, _, _) | :too_large => :loss
+    :spoiled_over_whole | :spoiled_of_unknown(_) => :spoiled
+  }
+}
+
+pub fn Mismatch.reason(self, tolerance: Tolerance) -> Text {
+  match self {
+    :no_weight => "the entry needs a wet weight, a drained weight or both"
+    :gained_weight => "the drained weight is more than the wet weight"
+    :lost_everything => "a loss has to be less than 100% of wet"
+    :loss_disagrees(wet, drained, loss) => explain_disagreement(wet, drained, loss, tolerance)
+    :too_large => "the figures are too large to work out the other weight"
+    :spoiled_over_whole => "no more than 100% can be spoiled"
+    :spoiled_of_unknown(basis) => {
+      "this is a share of the {basis.name} weight, but the entry gives neither that nor a loss"
+    }
+  }
+}
+
+fn explain_disagreement(wet: Weight, drained: Weight, loss: Share, tolerance: Tolerance) -> Text {
+  base = base_of(wet, drained, loss.of)
+  actual = match Percent(100).mul_div((wet - drained).units, base.units, :half_up) {
+    some(percent) => "{units.short(percent)}%"
+    none => "an enormous share"
+  }
+
+  stated = "{units.short(loss.percent)}% of {loss.of.name}"
+  reason = "the loss is given as {stated}, but the weights make it {actual}"
+  other: Basis = if loss.of is :wet { :drained } else { :wet }
+  if not agrees(wet, drained, Share { ..loss, of: other }, tolerance) { return reason }
+  "{reason}; was \"of {other.name}\" meant?"
+}

@@ -1,0 +1,82 @@
+import ./words { Words }
+
+fn crop_of(fields: Str, tolerance: Tolerance = 0.5) -> Crop {
+  var line = Words("A1 0-50m {fields}")
+  reconcile(notation.read_entry(edit line).figures, tolerance)
+}
+
+fn reason_for(fields: Str) -> Text {
+  _ = crop_of(fields) catch Mismatch(mismatch) { return mismatch.reason(0.5) }
+  "accepted"
+}
+
+fn worked_out(weight: Kg) -> Amount { Amount { weight, is_weighed: false } }
+
+expect crop_of("wet 100kg") == Crop { wet: weighed(100), drained: none }
+expect crop_of("drained 80kg") == Crop { wet: none, drained: weighed(80) }
+
+test "a loss is measured against the weight that it names, up to the tolerance exactly" {
+  (basis, actual) = each(("wet", 20), ("drained", 25))
+  fields = "wet 100kg drained 80kg loss"
+  both = Crop { wet: weighed(100), drained: weighed(80) }
+  expect crop_of("{fields} {actual}% of {basis}", 0) == both
+  expect crop_of("{fields} {actual}.5% of {basis}") == both
+  expect crop_of("{fields} {actual - 1}.5% of {basis}") == both
+  expect crop_of("{fields} {actual}.501% of {basis}") fails :loss_disagrees(_, _, _)
+  expect crop_of("{fields} {actual - 1}.499% of {basis}") fails :loss_disagrees(_, _, _)
+}
+
+test "a missing weight is worked out from the loss" {
+  loss = each("loss 20% of wet", "loss 25% of drained")
+  expect crop_of("wet 100kg {loss}") == Crop { wet: weighed(100), drained: worked_out(80) }
+  expect crop_of("drained 80kg {loss}") == Crop { wet: worked_out(100), drained: weighed(80) }
+}
+
+expect crop_of("wet 100kg loss 200% of drained").drained == worked_out(33.333)
+expect crop_of("wet 0.003kg loss 50% of wet").drained == worked_out(0.002)
+
+test "spoilage is a part of the weight that it names, and of no other" {
+  of_wet = crop_of("wet 100kg drained 80kg spoiled 10% of wet")
+  expect (of_wet.wet?.spoiled, of_wet.drained?.spoiled) == (10, 0)
+  of_drained = crop_of("wet 100kg loss 20% of wet spoiled 10% of drained")
+  expect (of_drained.wet?.spoiled, of_drained.drained?.spoiled) == (0, 8)
+  expect crop_of("wet 100kg spoiled 100% of wet").wet?.spoiled == 100
+}
+
+test "figures that can't be right are refused with a reason" {
+  (fields, reason) = each(
+    ("loss 5% of wet", "the entry needs a wet weight, a drained weight or both"),
+    ("wet 80kg drained 80.001kg", "the drained weight is more than the wet weight"),
+    ("drained 80kg loss 100% of wet", "a loss has to be less than 100% of wet"),
+    ("wet 80kg spoiled 100.001% of wet", "no more than 100% can be spoiled"),
+    (
+      "wet 80kg spoiled 5% of drained",
+      "this is a share of the drained weight, but the entry gives neither that nor a loss",
+    ),
+    (
+      "wet 90kg drained 60kg loss 10% of wet",
+      "the loss is given as 10% of wet, but the weights make it 33.333%",
+    ),
+    (
+      "wet 100kg drained 80kg loss 25% of wet",
+      `the loss is given as 25% of wet, but the weights make it 20%; was "of drained" meant?`,
+    ),
+    (
+      "wet 9000000000000t drained 0.001kg loss 1% of drained",
+      "the loss is given as 1% of drained, but the weights make it an enormous share",
+    ),
+    (
+      "drained 9000000000000t loss 50% of wet",
+      "the figures are too large to work out the other weight",
+    ),
+  )
+
+  expect reason_for(fields) == reason
+}
+
+test "any figures are accepted or explained" (figures: Figures, tolerance: Tolerance) {
+  _ = reconcile(figures, tolerance) catch e {
+    expect not e.reason(tolerance).is_empty()
+    return
+  }
+}
