@@ -1,0 +1,88 @@
+// Reads whole tally files into entries that make sense by themselves, and refusals for the rest.
+import unicode
+import ./notation { Span }
+import ./reconcile { Crop, Tolerance }
+import ./words { Mistake, Words }
+
+pub data Place { file: Text, line: Int, column: Int }
+
+pub Place is Shown {
+  fn text(self) -> Text { "{@file}:{@line}:{@column}" }
+}
+
+// Names with the same key are the same boat or rope, however they were capitalized.
+pub data Name { text: Text, key: Text }
+
+pub fn Name.new(text: Str) -> Name { Name { text, key: unicode.name_key(text) } }
+
+pub data Entry { place: Place, boat: Name, rope: Name, span: Span, crop: Crop }
+pub data Refusal { place: Place, reason: Text }
+
+// Both lists are in the order of the files and their lines.
+pub data Tally { entries: List<Entry> = [], refusals: List<Refusal> = [] }
+
+// Whose entries are being read.
+type Boat = not_named | named(Name) | in_doubt(since_line: Int)
+
+pub fn Tally.add_file(edit self, file: Str, contents: [u8], tolerance: Tolerance) {
+  var boat = Boat.not_named
+
+  // If a lone CR didn't end a line, a whole file could pass for one comment.
+  text = contents.utf8_lossy().replace("\r\n", "\n").replace("\r", "\n")
+  for index, written in text.lines() {
+    // Files that were joined together can have a byte-order mark on any line.
+    line = Words(written.trim_prefix("\u{feff}"))
+    first = line.all.first() else continue
+    place = Place { file, line: index + 1, column: first.column }
+    @add_line(line, place, edit boat, tolerance) catch mistake {
+      at_fault = Place { ..place, column: mistake.column }
+      @refusals.push(Refusal { place: at_fault, reason: mistake.reason })
+      if may_have_named_boat(line) { boat = :in_doubt(place.line) }
+    }
+  }
+}
+
+// The entries below a line such as "baot Tern" mustn't go to the boat that was named above it.
+fn may_have_named_boat(line: Words) -> Bool {
+  line.all.first()?.lower != "rope" or line.all.any(word => word.lower == "boat")
+}
+
+fn Tally.add_line(
+  edit self,
+  take line: Words,
+  place: Place,
+  edit boat: Boat,
+  tolerance: Tolerance,
+) {
+  line.check_readable()
+  keyword = line.demand("a line")
+  match keyword.lower {
+    "boat" => boat = :named(Name(notation.read_boat(edit line)))
+    "rope" => @entries.push(read_entry(edit line, place, boat, tolerance))
+    else => fail keyword.unexpected("a line that starts with \"boat\" or \"rope\"")
+  }
+}
+
+fn read_entry(edit line: Words, place: Place, boat: Boat, tolerance: Tolerance) -> Entry {
+  written = notation.read_entry(edit line)
+  crop = reconcile.reconcile(written.figures, tolerance) catch mismatch {
+    column = match mismatch.field() {
+      some(field) => written.columns.get(field) else panic("only a given field can be wrong")
+      none => place.column
+    }
+
+    fail Mistake { column, reason: mismatch.reason(tolerance) }
+  }
+
+  Entry { place, boat: boat.to_credit(place), rope: Name(written.rope), span: written.span, crop }
+}
+
+fn Boat.to_credit(self, place: Place) -> Name {
+  reason: Text = match self {
+    :named(name) => return name
+    :not_named => "no boat is named yet; put a line such as \"boat Tern\" above this one"
+    :in_doubt(line) => "the boat is unknown, since line {line} may have been meant to change it"
+  }
+
+  fail Mistake { column: place.column, reason }
+}
