@@ -38,6 +38,7 @@ pub fn separate(take entries: List<Entry>) -> Harvest {
     invariant every done in counted {
       every later in index..entries.size { not share_rope(done, entries[later]) }
     }
+
     invariant every i in 0..counted.size {
       every j in 0..i { not share_rope(counted[i], counted[j]) }
     }
