@@ -1,0 +1,70 @@
+// Writes the bookkeeper's report. Wet and drained weights never share a table, so that no column or
+// row invites adding them.
+import unicode
+import ./overlaps { Harvest, Overlap }
+import ./reconcile { Tolerance }
+import ./tally { Entry, Refusal }
+import ./totals { Grouping, Total }
+import ./units { Basis }
+
+pub fn write(harvest: Harvest, refusals: [Refusal], tolerance: Tolerance) -> Text {
+  var report = "Entries: {summary(harvest, refusals)}\n"
+  report.add("Tolerance for losses, in percentage points: {units.short(tolerance)}\n")
+
+  if not refusals.is_empty() { report.add("\nRefused, and not in the totals\n") }
+  for refusal in refusals { report.add("{refusal.place}: {refusal.reason}\n") }
+
+  if not harvest.held_out.is_empty() { report.add("\nOverlapping, and not in the totals\n") }
+  for overlap in harvest.held_out { report.add("{describe(overlap)}\n") }
+
+  if harvest.counted.is_empty() { return report }
+  for grouping in Grouping.all {
+    groups = totals.groups(harvest.counted, grouping)
+    for basis in Basis.all {
+      var rows = groups.map(group => row(group.name.text, totals.total(group.entries, basis)))
+      rows.push(row("All {grouping.name}s", totals.total(harvest.counted, basis)))
+      report.add("\n{titled_table(rows, grouping, basis)}")
+    }
+  }
+
+  report
+}
+
+pub fn summary(harvest: Harvest, refusals: [Refusal]) -> Text {
+  "{harvest.counted.size} counted, {refusals.size} refused, {harvest.held_out.size} overlapping"
+}
+
+fn describe(overlap: Overlap) -> Text {
+  entry = overlap.entry
+  other = overlap.other
+  "{entry.place}: rope {entry.rope.text} {cut(entry)} overlaps {cut(other)} at {other.place}"
+}
+
+fn cut(entry: Entry) -> Text {
+  "{units.short(entry.span.start)}-{units.short(entry.span.end)}m ({entry.boat.text})"
+}
+
+fn titled_table(take rows: List<List<Text>>, grouping: Grouping, basis: Basis) -> Text {
+  group = capitalized(grouping.name)
+  weight = capitalized(basis.name)
+  rows.insert(0, [group, "Entries", "Length m", "{weight} kg", "Worked out kg", "Spoiled kg"])
+  table = unicode.format_table(rows, [:left, :right, :right, :right, :right, :right])
+  "{weight} weight by {grouping.name}\n{table}"
+}
+
+fn capitalized(word: Str) -> Text { word[..1].upper_ascii() + word[1..] }
+
+fn row(name: Str, total: Total) -> List<Text> {
+  coverage = "{total.entries} of {total.out_of}"
+
+  // A weight that nobody took isn't 0.
+  if total.entries == 0 { return [name, coverage, "-", "-", "-", "-"] }
+  [
+    name,
+    coverage,
+    total.length.text().with_commas(),
+    total.weight.text().with_commas(),
+    total.worked_out.text().with_commas(),
+    total.spoiled.text().with_commas(),
+  ]
+}
