@@ -39,6 +39,12 @@ pub fn reconcile(figures: Figures, tolerance: Tolerance) -> Crop {
     drained.weight <= wet.weight
   }
 
+  // Spoilage is taken from the weight that it names, to the nearest gram, and from no other.
+  claim if succeeds {
+    is_spoiled_by(result.wet, :wet, figures.spoiled)
+      and is_spoiled_by(result.drained, :drained, figures.spoiled)
+  }
+
   crop = weigh(figures, tolerance)
   spoiled = figures.spoiled else return crop
   match spoiled.of {
@@ -63,6 +69,15 @@ spec fn keeps(amount: Amount?, written: Weight?) -> Bool {
   match amount {
     some(kept) => if kept.is_weighed { written == kept.weight } else { written is none }
     none => written is none
+  }
+}
+
+spec fn is_spoiled_by(amount: Amount?, basis: Basis, stated: Share?) -> Bool {
+  if stated is some(share) and share.of == basis {
+    known = amount else return false
+    -50_000 <= 100_000 * known.spoiled.units - share.percent.units * known.weight.units <= 50_000
+  } else {
+    (amount?.spoiled else 0) == 0
   }
 }
 
