@@ -17,3 +17,27 @@
 4. No stretch of rope counts twice, and every entry that overlaps another is flagged.
 5. Nothing goes missing: each entry is in the totals, or is listed with its place and the reason.
 6. A harvest is never credited to the wrong boat.
+
+## Other rules
+- A weight of 0 is refused, since it more likely means "not weighed".
+- A drained weight above the wet one is refused, whatever the tolerance.
+- A loss of 100% of wet or more is refused, and so is spoilage above 100%. A loss may be above 100%
+  of drained.
+- Spoilage of a weight that's neither given nor can be worked out is refused. Spoilage of one weight
+  isn't carried over to the other.
+- Worked-out weights and spoilage are rounded to the nearest gram for each entry, with halves up.
+- A field may be given once in an entry, and a unit may have a space before it.
+- A span has to end after it starts. Spans that only touch don't overlap.
+- A refused entry isn't checked for overlaps, and is listed with only its first fault.
+- An overlapping entry is listed with one of the entries that it overlaps.
+- After a refused line that may have been meant to name a boat (it doesn't start with `rope`, or has
+  the word `boat`), entries are refused until the next good `boat` line. Such a line counts among
+  the refused.
+- A name can't contain `%`. In a boat's name, `rope` can only be the first or the last word, so that
+  an entry on the same line isn't swallowed.
+- A comment is a line that starts with `#`, or what follows a `#` that stands alone. So `Tern #2` is
+  a name.
+- Tallies are UTF-8, and lines end in LF, CR LF or CR. Outside a comment, a line with other bytes or
+  an invisible character is refused.
+- Rows are in order of name, with A2 before A10. A1 and A01 are different ropes.
+- A rope or a boat with no counted entry has no row, and with none at all there are no tables.
