@@ -49,20 +49,21 @@ out" and "Spoiled" are parts of the weight beside them, and haven't been subtrac
 ## What's proved, and what's tested
 
 Proved, for every input:
-- A loss or a spoiled share is read only if it ends in `of wet` or `of drained`, and it's recorded
+- The reader of percentages accepts one only if it ends in `of wet` or `of drained`, and returns it
   as a share of that weight.
 - Given an entry's figures as they were read, it's refused if its two weights and its loss disagree
-  by more than the tolerance, and is never refused for a disagreement within it. An accepted entry
-  keeps its weights exactly, is never heavier drained than wet, and has its spoilage taken from the
-  weight that it names.
+  by more than the tolerance, and only then is a disagreement with the loss given as the reason. An
+  accepted entry keeps its weights exactly, is never heavier drained than wet, and has its spoilage
+  taken from the weight that it names.
 - No two counted entries share any rope. Each accepted entry is either counted or held out, and it's
-  held out exactly when it overlaps another.
+  held out exactly when it overlaps another accepted entry.
 - A wet total's weight and spoilage are the sums of its entries' wet figures alone, and likewise for
   a drained total.
 
 Only tested: the rest of reading a tally (numbers, units, places, matching names, and which boat an
-entry belongs to), the other reasons for refusal, the value of a worked-out weight, the length and
-worked-out columns, grouping by rope and boat, and printing the report. Reports of generated tallies
-are compared with a plain model, and a script runs 200,000 entries.
+entry belongs to), that sound entries are accepted, the other reasons for refusal, the value of a
+worked-out weight, the length and worked-out columns, grouping by rope and boat, and printing the
+report. Reports of generated tallies are compared with a plain model, and a script runs 200,000
+entries.
 
 Checked at run time: a total too large to hold (about 9 × 10¹⁵) stops the run with exit code 2.
