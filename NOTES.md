@@ -33,8 +33,9 @@
 - After a refused line that may have been meant to name a boat (it doesn't start with `rope`, or has
   the word `boat`), entries are refused until the next good `boat` line. Such a line counts among
   the refused.
-- A name can't contain `%`. In a boat's name, `rope` can only be the first or the last word, so that
-  an entry on the same line isn't swallowed.
+- A name can't contain `%`. So that an entry on the same line isn't swallowed, a boat's name can't
+  have a number that's followed by `m`, `kg` or `t` or that follows `wet` or `drained`, and `rope`
+  can only be its first or last word. `Tern 2` and `N-45-T` are names, but `Tern 2T` isn't.
 - A comment is a line that starts with `#`, or what follows a `#` that stands alone. So `Tern #2` is
   a name.
 - Tallies are UTF-8, and lines end in LF, CR LF or CR. Outside a comment, a line with other bytes or

@@ -4,6 +4,7 @@
 //   rope A1 0-50m wet 400kg drained 340kg loss 15% of wet spoiled 4% of drained
 //
 // Whether an entry's figures make sense together is left to the reconcile module.
+import unicode
 import ./units { Basis, Kg, Metres, Percent }
 import ./words { Mistake, Word, Words }
 
@@ -27,19 +28,43 @@ pub data Figures {
 // `columns` says where each field that was given begins.
 pub data WrittenEntry { rope: Text, span: Span, figures: Figures, columns: Map<Field, Int> }
 
-// Reads what follows the word "boat".
+// Reads what follows the word "boat". A name may have any number of words, so care is needed that
+// an entry on the same line doesn't vanish into it.
 pub fn read_boat(edit line: Words) -> Text {
-  var name = read_name(edit line, "the boat's name")
-  while line.all.get(line.at) is some(word) {
-    // Otherwise an entry on this line would vanish into the name.
-    if word.lower == "rope" and line.at + 1 < line.all.size {
+  var parts = List<Text>()
+  loop {
+    at = line.at
+    parts.push(read_name(edit line, "the boat's name"))
+    word = line.all[at]
+    if word.lower == "rope" and parts.size > 1 and line.at < line.all.size {
       fail word.mistake("an entry needs a line of its own")
     }
 
-    name.add(" {read_name(edit line, "the boat's name")}")
-  }
+    if is_figure(line.all, at) {
+      fail word.mistake("a boat's name can't hold a span or a weight; start a line with \"rope\"")
+    }
 
-  name
+    if line.at == line.all.size { return parts.join(" ") }
+  }
+}
+
+const digit_set = ascii_set("0123456789")
+
+// Whether a word looks like a span or a weight, even one that's badly written. A plain number
+// doesn't, since "Tern 2" and "N-45-T" are names.
+fn is_figure(all: [Word], at: Size) -> Bool {
+  word = all[at].lower
+  follows_weight = at > 0 and Basis.from_name(leading_letters(all[at - 1].lower)) is not none
+  is_before_unit = all.get(at + 1) is some(next) and starts_with_unit(next.lower)
+  (follows_weight and word.bytes.first() is some('0'..='9'))
+    or (is_before_unit and word.bytes.last() is some('0'..='9'))
+    or word.split_in(digit_set)[1..].any(after_digit => starts_with_unit(after_digit))
+}
+
+fn starts_with_unit(text: Str) -> Bool { leading_letters(text) is "m" | "kg" | "t" }
+
+fn leading_letters(text: Str) -> Str {
+  unicode.split_prefix_where(text, c => unicode.is_letter(c)).0
 }
 
 // Reads what follows the word "rope".

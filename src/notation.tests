@@ -21,6 +21,30 @@ expect boat("boat") fails Mistake { column: 5, .. }
 expect boat("boat Tern rope A1 0-50m wet 4kg") fails Mistake { column: 11, .. }
 expect boat("boat Tern loss 15%") fails Mistake { column: 16, .. }
 
+test "a span or a weight isn't taken for a part of a boat's name" {
+  (text, column) = each(
+    ("boat Tern A2 0-50m wet 400kg", 14),
+    ("boat rope A2 0-50m wet 400kg", 14),
+    ("boat Tern A2 0-50 M", 14),
+    ("boat Tern 1.2t", 11),
+    ("boat Tern (400 kg)", 11),
+    ("boat Tern wet 400", 15),
+    ("boat Tern Drained: 340lb", 20),
+    ("boat Tern,A2,0-50m,wet,400kg", 6),
+    ("boat 400kg", 6),
+  )
+
+  expect boat(text) fails Mistake {
+    column,
+    reason: `a boat's name can't hold a span or a weight; start a line with "rope"`,
+  }
+}
+
+test "a boat's name may have numbers, and words of the notation" {
+  name = each("Tern 2", "Tern #2", "N-45-T", "Wet Paint", "Total Loss 2", "4th Mate", "3 Tødler")
+  expect boat("boat {name}") == name
+}
+
 test "an entry is read whatever its order, case and spacing" {
   read = entry(
     each(

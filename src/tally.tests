@@ -52,7 +52,15 @@ test "a boat doesn't carry over to the next file" {
 }
 
 test "entries below a spoiled boat line don't go to the boat before it" {
-  spoiled = each("baot Skua", "boat", "boat: Skua", "boat Sk\u{200b}ua", "rope A0 0-5m boat Skua")
+  spoiled = each(
+    "baot Skua",
+    "boat",
+    "boat: Skua",
+    "boat Sk\u{200b}ua",
+    "boat Skua A2 0-50m wet 400kg",
+    "rope A0 0-5m boat Skua",
+  )
+
   tally =
     read_files(["boat Tern\n{spoiled}\nrope A1 0-5m wet 4kg\nboat Puffin\nrope A2 0-5m wet 4kg"])
 
