@@ -31,8 +31,8 @@
 - A refused entry isn't checked for overlaps, and is listed with only its first fault.
 - An overlapping entry is listed with one of the entries that it overlaps.
 - After a refused line that may have been meant to name a boat (it doesn't start with `rope`, or has
-  the word `boat`), entries are refused until the next good `boat` line. Such a line counts among
-  the refused.
+  `boat` anywhere in it), entries are refused until the next good `boat` line. Such a line counts
+  among the refused.
 - A name can't contain `%`. So that an entry on the same line isn't swallowed, a boat's name can't
   have a number that's followed by `m`, `kg` or `t` or that follows `wet` or `drained`, and `rope`
   can only be its first or last word. `Tern 2` and `N-45-T` are names, but `Tern 2T` isn't.

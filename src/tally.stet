@@ -43,8 +43,9 @@ pub fn Tally.add_file(edit self, file: Str, contents: [u8], tolerance: Tolerance
 }
 
 // The entries below a line such as "baot Tern" mustn't go to the boat that was named above it.
+// "boat" may be a part of a word, as when files are joined and the first has no final line end.
 fn may_have_named_boat(line: Words) -> Bool {
-  line.all.first()?.lower != "rope" or line.all.any(word => word.lower == "boat")
+  line.all.first()?.lower != "rope" or line.all.any(word => word.lower.contains("boat"))
 }
 
 fn Tally.add_line(

@@ -59,6 +59,8 @@ test "entries below a spoiled boat line don't go to the boat before it" {
     "boat Sk\u{200b}ua",
     "boat Skua A2 0-50m wet 400kg",
     "rope A0 0-5m boat Skua",
+    "rope A0 0-5m wet 4kg Boat: Skua",
+    "rope A0 0-5m wet 4kgboat Skua",
   )
 
   tally =
