@@ -38,7 +38,7 @@
   can only be its first or last word. `Tern 2` and `N-45-T` are names, but `Tern 2T` isn't.
 - A comment is a line that starts with `#`, or what follows a `#` that stands alone. So `Tern #2` is
   a name.
-- Tallies are UTF-8, and lines end in LF, CR LF or CR. Outside a comment, a line with other bytes or
-  an invisible character is refused.
+- Tallies are UTF-8. Outside a comment, a line with other bytes or an invisible character is refused.
+- Lines end in LF, CR LF or CR, or in a word processor's line break (VT, U+0085, U+2028 or U+2029).
 - Rows are in order of name, with A2 before A10. A1 and A01 are different ropes.
 - A rope or a boat with no counted entry has no row, and with none at all there are no tables.

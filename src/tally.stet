@@ -27,8 +27,7 @@ type Boat = not_named | named(Name) | in_doubt(since_line: Int)
 pub fn Tally.add_file(edit self, file: Str, contents: [u8], tolerance: Tolerance) {
   var boat = Boat.not_named
 
-  // If a lone CR didn't end a line, a whole file could pass for one comment.
-  text = contents.utf8_lossy().replace("\r\n", "\n").replace("\r", "\n")
+  text = with_plain_line_ends(contents)
   for index, written in text.lines() {
     // Files that were joined together can have a byte-order mark on any line.
     line = Words(written.trim_prefix("\u{feff}"))
@@ -40,6 +39,19 @@ pub fn Tally.add_file(edit self, file: Str, contents: [u8], tolerance: Tolerance
       if may_have_named_boat(line) { boat = :in_doubt(place.line) }
     }
   }
+}
+
+// If these didn't end a line, a comment would swallow the lines that an editor shows below it. Word
+// processors and phones write the last four. CR LF has to come before CR.
+const other_line_ends: List<Text> = ["\r\n", "\r", "\u{b}", "\u{85}", "\u{2028}", "\u{2029}"]
+
+fn with_plain_line_ends(contents: [u8]) -> Text {
+  var text = contents.utf8_lossy()
+  for line_end in other_line_ends {
+    if text.contains(line_end) { text = text.replace(line_end, "\n") }
+  }
+
+  text
 }
 
 // The entries below a line such as "baot Tern" mustn't go to the boat that was named above it.

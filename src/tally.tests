@@ -22,7 +22,8 @@ test "an entry belongs to the boat above it, whatever ends the lines" {
     "  rope B2 0-5m drained 3kg  # torn",
   ]
 
-  tally = read_files([lines.join(each("\n", "\r\n", "\r"))])
+  line_end = each("\n", "\r\n", "\r", "\u{b}", "\u{85}", "\u{2028}", "\u{2029}")
+  tally = read_files([lines.join(line_end)])
   expect tally.credits() == ["f1:3:1 Tern A1", "f1:6:3 Sea Otter B2"]
   expect tally.refusals.is_empty()
 }
