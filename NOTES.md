@@ -8,6 +8,9 @@
   cut of the same span has to go in a run of its own.
 - **Are there other percentages?** The spec says "such as". Only `loss` and `spoiled` are known, and
   any other word is refused, so that a mistyped `loss` can't skip its check.
+- **Which spellings are one rope?** There's no list of the farm's ropes to check a name against. So
+  `A1'` is taken for `A1`, while `A01`, or `A1` with a Cyrillic A, is another rope, and an overlap
+  with it isn't seen. Boats' names are matched in the same way.
 
 ## Rules that must always hold
 1. A percentage that doesn't say whether it's of the wet or the drained weight is never accepted.
@@ -40,5 +43,8 @@
   a name.
 - Tallies are UTF-8. Outside a comment, a line with other bytes or an invisible character is refused.
 - Lines end in LF, CR LF or CR, or in a word processor's line break (VT, U+0085, U+2028 or U+2029).
-- Rows are in order of name, with A2 before A10. A1 and A01 are different ropes.
+- In a name, punctuation counts as a space, and a space only counts between two letters or two
+  digits. So `Sea-Otter` is `Sea Otter`, but `1-12` isn't `11-2`. Full-width letters are plain ones.
+- A name needs a letter or a digit, and a rope's can't have a symbol, such as `+` or `=`.
+- Rows are in order of name, with A2 before A10.
 - A rope or a boat with no counted entry has no row, and with none at all there are no tables.

@@ -5,6 +5,7 @@
 //
 // Whether an entry's figures make sense together is left to the reconcile module.
 import unicode
+import ./names
 import ./units { Basis, Kg, Metres, Percent }
 import ./words { Mistake, Word, Words }
 
@@ -31,11 +32,12 @@ pub data WrittenEntry { rope: Text, span: Span, figures: Figures, columns: Map<F
 // Reads what follows the word "boat". A name may have any number of words, so care is needed that
 // an entry on the same line doesn't vanish into it.
 pub fn read_boat(edit line: Words) -> Text {
+  first = line.at
   var parts = List<Text>()
   loop {
     at = line.at
-    parts.push(read_name(edit line, "the boat's name"))
-    word = line.all[at]
+    word = read_name(edit line, "the boat's name")
+    parts.push(word.text)
     if word.lower == "rope" and parts.size > 1 and line.at < line.all.size {
       fail word.mistake("an entry needs a line of its own")
     }
@@ -44,8 +46,12 @@ pub fn read_boat(edit line: Words) -> Text {
       fail word.mistake("a boat's name can't hold a span or a weight; start a line with \"rope\"")
     }
 
-    if line.at == line.all.size { return parts.join(" ") }
+    if line.at == line.all.size { break }
   }
+
+  name = parts.join(" ")
+  if not names.has_letter_or_digit(name) { fail line.all[first].unexpected("the boat's name") }
+  name
 }
 
 const digit_set = ascii_set("0123456789")
@@ -69,7 +75,7 @@ fn leading_letters(text: Str) -> Str {
 
 // Reads what follows the word "rope".
 pub fn read_entry(edit line: Words) -> WrittenEntry {
-  rope = read_name(edit line, "the rope's name")
+  rope = read_rope(edit line)
   span = read_span(edit line)
   var figures = Figures {}, columns = Map<Field, Int>()
   while line.next() is some(word) {
@@ -92,9 +98,19 @@ fn unknown_field(word: Word) -> Mistake {
   word.mistake("{word.text} needs a name and a weight, as in \"loss 15% of wet\"")
 }
 
-fn read_name(edit line: Words, wanted: Str) -> Text {
+fn read_name(edit line: Words, wanted: Str) -> Word {
   word = line.demand(wanted)
   if word.text.has('%') { fail word.unexpected(wanted) }
+  word
+}
+
+fn read_rope(edit line: Words) -> Text {
+  word = read_name(edit line, "the rope's name")
+  if not names.has_letter_or_digit(word.text) { fail word.unexpected("the rope's name") }
+  if names.has_symbol(word.text) {
+    fail word.mistake("a rope's name can only have letters, digits and punctuation")
+  }
+
   word.text
 }
 

@@ -18,6 +18,7 @@ fn boat(text: Str) -> Text {
 expect boat("boat  Sea   Otter # Ann's") == "Sea Otter"
 expect boat("boat Old Rope") == "Old Rope"
 expect boat("boat") fails Mistake { column: 5, .. }
+expect boat("boat ?") fails Mistake { column: 6, .. }
 expect boat("boat Tern rope A1 0-50m wet 4kg") fails Mistake { column: 11, .. }
 expect boat("boat Tern loss 15%") fails Mistake { column: 16, .. }
 
@@ -74,6 +75,8 @@ test "a percentage has to say which weight it's a share of" {
 test "each mistake has its column and its reason" {
   (text, expected) = each(
     ("rope", "5: expected the rope's name, but the line ends"),
+    (`rope " 0-5m`, `6: expected the rope's name, but found """`),
+    ("rope A1+ 0-5m", "6: a rope's name can only have letters, digits and punctuation"),
     ("rope A1 wet 4kg", `9: expected a span such as 0-50m, but found "wet"`),
     ("rope A1 0-50", `9: expected a span such as 0-50m, but found "0-50"`),
     ("rope A1 50m", `9: expected a span such as 0-50m, but found "50m"`),

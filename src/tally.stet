@@ -1,5 +1,5 @@
 // Reads whole tally files into entries that make sense by themselves, and refusals for the rest.
-import unicode
+import ./names { Name }
 import ./notation { Span }
 import ./reconcile { Crop, Tolerance }
 import ./words { Mistake, Words }
@@ -9,11 +9,6 @@ pub data Place { file: Text, line: Int, column: Int }
 pub Place is Shown {
   fn text(self) -> Text { "{@file}:{@line}:{@column}" }
 }
-
-// Names with the same key are the same boat or rope, however they were capitalized.
-pub data Name { text: Text, key: Text }
-
-pub fn Name.new(text: Str) -> Name { Name { text, key: unicode.name_key(text) } }
 
 pub data Entry { place: Place, boat: Name, rope: Name, span: Span, crop: Crop }
 pub data Refusal { place: Place, reason: Text }

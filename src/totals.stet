@@ -1,6 +1,7 @@
 // Adds up entries by rope and by boat, on one basis at a time.
+import ./names { Name }
 import ./reconcile { Amount }
-import ./tally { Entry, Name }
+import ./tally { Entry }
 import ./units { Basis, Kg, Metres }
 
 // Covers the `entries` that have a weight on one basis, `out_of` those that were offered.

@@ -1,0 +1,44 @@
+// Decides which spellings name the same rope or boat. If one rope had two keys, a span of it could
+// count twice, and if two boats had one key, a harvest would go to the wrong boat.
+import unicode
+
+// Names with the same key are the same boat or rope.
+pub data Name { text: Text, key: Text }
+
+pub fn Name.new(text: Str) -> Name {
+  // Most names are plain, and this is much quicker.
+  is_plain = text.bytes.all(byte => byte.is_letter() or byte.is_digit())
+  Name { text, key: if is_plain { text.lower_ascii() } else { key_of(text) } }
+}
+
+// Punctuation counts as a space, and a space only counts between two letters or two digits. So
+// "A1", "a-1" and "A1:" are one name, but "1-12" isn't "11-2", and "Ann A" isn't "Anna".
+fn key_of(text: Str) -> Text {
+  // This comes first, since NFKC turns some punctuation, such as an overline, into an accent.
+  var spaced = ""
+  for c in text.chars {
+    spaced.push_char(if is_punctuation(c) { ' ' } else { c })
+  }
+
+  var key = "", previous: Char? = none
+  for word in unicode.words(unicode.name_key(unicode.nfkc(spaced))) {
+    chars = word.char_list()
+    if previous is some(c) and unicode.is_digit(c) == unicode.is_digit(chars[0]) { key.push(' ') }
+    key.add(word)
+    previous = chars.last()
+  }
+
+  key
+}
+
+// A ditto mark or a "?" names nothing.
+pub fn has_letter_or_digit(text: Str) -> Bool {
+  text.chars.any(c => unicode.is_letter(c) or unicode.is_digit(c))
+}
+
+// There's no telling whether "A1+" or "A1|" is A1, so a rope's name may not have a symbol.
+pub fn has_symbol(text: Str) -> Bool {
+  text.chars.any(c => unicode.is_punctuation_or_symbol(c) and not is_punctuation(c))
+}
+
+fn is_punctuation(c: Char) -> Bool { unicode.category(c).label.starts_with("P") }
