@@ -29,9 +29,26 @@ pub fn reconcile(figures: Figures, tolerance: Tolerance) -> Crop {
   claim if disagrees(figures, tolerance) { fails }
   claim if fails :loss_disagrees(_, _, _) { disagrees(figures, tolerance) }
 
+  // Every sound entry is accepted, and no other.
+  claim succeeds == is_sound(figures, tolerance)
+
   // A weight that was written is kept exactly, on its own side, and no other passes for weighed.
   claim if succeeds {
     keeps(result.wet, figures.wet) and keeps(result.drained, figures.drained)
+  }
+
+  // A weight that wasn't written is worked out exactly when there's a loss. It's the nearest gram,
+  // with halves up, to the weight that would make that loss true.
+  claim if succeeds and figures.loss is none {
+    (result.wet is none) == (figures.wet is none)
+      and (result.drained is none) == (figures.drained is none)
+  }
+
+  claim if succeeds and figures.loss is some(loss) {
+    result.wet is some(wet)
+      and result.drained is some(drained)
+      and (wet.is_weighed or is_nearest_wet(wet.weight.units, drained.weight.units, loss))
+      and (drained.is_weighed or is_nearest_drained(wet.weight.units, drained.weight.units, loss))
   }
 
   // Draining never adds weight, even to a figure that was worked out.
@@ -63,6 +80,50 @@ spec fn disagrees(figures: Figures, tolerance: Tolerance) -> Bool {
   not ((loss.percent.units - tolerance.units) * base
     <= 100_000 * (wet.units - drained.units)
     <= (loss.percent.units + tolerance.units) * base)
+}
+
+// Above 0 if these weights lost more than `loss` says, and below 0 if they lost less. It's the
+// definition of a loss, with nothing solved for and nothing rounded.
+spec fn excess_loss(wet: Int, drained: Int, loss: Share) -> Int {
+  100_000 * (wet - drained) - loss.percent.units * if loss.of is :wet { wet } else { drained }
+}
+
+// The weight that makes the loss exact is between half a gram less and half a gram more. These two
+// count in half grams.
+spec fn is_nearest_wet(wet: Int, drained: Int, loss: Share) -> Bool {
+  excess_loss(2 * wet - 1, 2 * drained, loss) <= 0 < excess_loss(2 * wet + 1, 2 * drained, loss)
+}
+
+spec fn is_nearest_drained(wet: Int, drained: Int, loss: Share) -> Bool {
+  excess_loss(2 * wet, 2 * drained + 1, loss) < 0 <= excess_loss(2 * wet, 2 * drained - 1, loss)
+}
+
+spec fn is_sound(figures: Figures, tolerance: Tolerance) -> Bool {
+  if figures.wet is none and figures.drained is none { return false }
+  if figures.wet is some(wet) and figures.drained is some(drained) and drained > wet {
+    return false
+  }
+
+  if figures.loss is some(loss) and loss.of is :wet and loss.percent >= 100 { return false }
+  if disagrees(figures, tolerance) or is_too_large(figures) { return false }
+  spoiled = figures.spoiled else return true
+  written = if spoiled.of is :wet { figures.wet } else { figures.drained }
+  spoiled.percent <= 100 and (written is not none or figures.loss is not none)
+}
+
+spec fn is_too_large(figures: Figures) -> Bool {
+  loss = figures.loss else return false
+  match (figures.wet, figures.drained) {
+    (some(wet), none) => overflows(wet, :wet, loss)
+    (none, some(drained)) => overflows(drained, :drained, loss)
+    else => false
+  }
+}
+
+// Whether working out the other weight takes 2^63 or more, of grams or of thousandths of a percent.
+spec fn overflows(known: Weight, known_basis: Basis, loss: Share) -> Bool {
+  100_000 + loss.percent.units >= 1 << 63
+    or (known_basis is :drained and excess_loss((1 << 64) - 1, 2 * known.units, loss) <= 0)
 }
 
 spec fn keeps(amount: Amount?, written: Weight?) -> Bool {
@@ -120,6 +181,15 @@ fn agrees(wet: Weight, drained: Weight, loss: Share, tolerance: Tolerance) -> Bo
 
 // Returns the other weight to the nearest gram, or none if there's no loss to work it out from.
 fn work_out(known: Weight, known_basis: Basis, stated_loss: Share?) -> Amount? {
+  proved require not (stated_loss is some(loss) and loss.of is :wet and loss.percent >= 100)
+  claim fails == (stated_loss is some(loss) and overflows(known, known_basis, loss))
+  claim if succeeds and stated_loss is some(loss) {
+    result is some(other) and match known_basis {
+      :wet => is_nearest_drained(known.units, other.weight.units, loss)
+      :drained => is_nearest_wet(other.weight.units, known.units, loss)
+    }
+  }
+
   loss = try stated_loss
 
   // A loss fixes the ratio of wet to drained: 20% of wet is 100 to 80, and of drained 120 to 100.

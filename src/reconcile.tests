@@ -34,6 +34,8 @@ test "a missing weight is worked out from the loss" {
 
 expect crop_of("wet 100kg loss 200% of drained").drained == worked_out(33.333)
 expect crop_of("wet 0.003kg loss 50% of wet").drained == worked_out(0.002)
+expect crop_of("drained 0.001kg loss 50% of drained").wet == worked_out(0.002)
+expect crop_of("wet 0.001kg loss 99% of wet").drained == worked_out(0)
 
 test "spoilage is a part of the weight that it names, and of no other" {
   of_wet = crop_of("wet 100kg drained 80kg spoiled 10% of wet")
