@@ -19,10 +19,10 @@ pub fn write(harvest: Harvest, refusals: [Refusal], tolerance: Tolerance) -> Tex
 
   if harvest.counted.is_empty() { return report }
   for grouping in Grouping.all {
-    groups = totals.groups(harvest.counted, grouping)
+    breakdown = totals.breakdown(harvest.counted, grouping)
     for basis in Basis.all {
-      var rows = groups.map(group => row(group.name.text, totals.total(group.entries, basis)))
-      rows.push(row("All {grouping.name}s", totals.total(harvest.counted, basis)))
+      var rows = breakdown.rows.map(named => row(named.name.text, named.totals.on(basis)))
+      rows.push(row("All {grouping.name}s", breakdown.all.on(basis)))
       report.add("\n{titled_table(rows, grouping, basis)}")
     }
   }

@@ -1,4 +1,6 @@
 // Adds up entries by rope and by boat, on one basis at a time.
+part proofs/totals
+
 import ./names { Name }
 import ./reconcile { Amount }
 import ./tally { Entry }
@@ -16,19 +18,99 @@ pub data Total {
 }
 
 pub type Grouping = rope | boat
-pub data Group { name: Name, entries: List<Entry> }
+
+pub data Totals { wet: Total, drained: Total }
+pub data Row { name: Name, totals: Totals }
+
+// A row for each rope or each boat, in order of name, and the line for all of them.
+pub data Breakdown { rows: List<Row>, all: Totals }
 
 pub data TooLarge {}
 
-pub fn total(entries: [Entry], basis: Basis) -> Total {
-  // A wet total is the sum of the wet figures and nothing else, and likewise a drained one.
-  claim if succeeds and basis is :wet { is_sum(result, entries.map(entry => entry.crop.wet)) }
-  claim if succeeds and basis is :drained {
-    is_sum(result, entries.map(entry => entry.crop.drained))
+pub fn Totals.on(self, basis: Basis) -> Total {
+  match basis {
+    :wet => @wet
+    :drained => @drained
+  }
+}
+
+pub fn breakdown(entries: [Entry], grouping: Grouping) -> Breakdown {
+  // Each entry is in exactly one row, which is the total of the entries with its name.
+  claim if succeeds { are_rows_of(result.rows, entries, grouping) }
+
+  // The last line is the total of every entry, and each column of the rows adds up to it.
+  claim if succeeds { are_totals(result.all, entries) }
+  claim if succeeds {
+    every basis: Basis {
+      every column: Column {
+        result.rows.sum(row => cell(row.totals.on(basis), column))
+          == cell(result.all.on(basis), column)
+      }
+    }
   }
 
+  // There's always a table, unless its last line wouldn't fit.
+  claim if fails {
+    is_too_large(entries, :wet) or is_too_large(entries, :drained)
+  }
+
+  var rows = rows_of(entries, grouping)
+  rows.sort_by(row => (natural_order(row.name.key), row.name.key[..]))
+  prove are_rows_of(rows, entries, grouping)
+  prove every basis: Basis {
+    every column: Column {
+      rows.sum(row => cell(row.totals.on(basis), column))
+        == entries.sum(entry => added_by(entry, basis, column))
+    }
+  } by {
+    rows_add_up(rows, entries, grouping, basis, column)
+  }
+
+  Breakdown { rows, all: totals_of(entries) }
+}
+
+fn rows_of(entries: [Entry], grouping: Grouping) -> List<Row> {
+  claim if succeeds { are_rows_of(result, entries, grouping) }
+  claim if fails {
+    is_too_large(entries, :wet) or is_too_large(entries, :drained)
+  }
+
+  groups = entries.group_by(entry => grouping.name_in(entry).key)
+  prove every key, members in groups {
+    members == entries.filter(entry => key_in(entry, grouping) == key)
+  }
+
+  prove every key, members in groups { members.size > 0 and key_in(members[0], grouping) == key }
+  spec pairs = groups.entry_list()
+  var rows = List<Row>()
+  for _, members in groups {
+    invariant rows.size <= pairs.size
+    invariant every i in 0..rows.size {
+      rows[i].name.key == pairs[i].key and are_totals(rows[i].totals, pairs[i].value)
+    }
+
+    rows.push(Row { name: grouping.name_in(members[0]), totals: totals_of(members) })
+  }
+
+  rows
+}
+
+fn totals_of(entries: [Entry]) -> Totals {
+  claim if succeeds { are_totals(result, entries) }
+
+  Totals { wet: total(entries, :wet), drained: total(entries, :drained) }
+}
+
+fn total(entries: [Entry], basis: Basis) -> Total {
+  // A wet total is the sum of the wet figures and nothing else, and likewise a drained one.
+  claim if succeeds { is_total(result, entries, basis) }
+  claim if fails { is_too_large(entries, basis) }
+
   var sum = Total { out_of: entries.size }
-  for entry in entries {
+  for at, entry in entries {
+    invariant sum.out_of == entries.size
+    invariant is_total(Total { ..sum, out_of: at }, entries[..at], basis)
+
     amount = match basis {
       :wet => entry.crop.wet
       :drained => entry.crop.drained
@@ -40,12 +122,6 @@ pub fn total(entries: [Entry], basis: Basis) -> Total {
   sum
 }
 
-spec fn is_sum(sum: Total, amounts: [Amount?]) -> Bool {
-  sum.entries == amounts.count(amount => amount is not none)
-    and sum.weight.units == amounts.sum(amount => amount?.weight.units else 0)
-    and sum.spoiled.units == amounts.sum(amount => amount?.spoiled.units else 0)
-}
-
 fn Total.add(edit self, amount: Amount, length: Metres) {
   @entries += 1
   @length = @length.checked_add(length) else fail TooLarge {}
@@ -54,16 +130,6 @@ fn Total.add(edit self, amount: Amount, length: Metres) {
   // These can't overflow, since they're no more than the weight.
   if not amount.is_weighed { @worked_out += amount.weight }
   @spoiled += amount.spoiled
-}
-
-// Returns a group for each rope or each boat, in order of name.
-pub fn groups(entries: [Entry], grouping: Grouping) -> List<Group> {
-  var all = List<Group>()
-  for members in entries.group_by(entry => grouping.name_in(entry).key).values() {
-    all.push(Group { name: grouping.name_in(members[0]), entries: members })
-  }
-
-  all.sorted_by(group => (natural_order(group.name.key), group.name.key[..]))
 }
 
 fn Grouping.name_in(self, entry: Entry) -> Name {
@@ -81,4 +147,63 @@ fn natural_order(name: Str) -> List<(Int, List<u8>)> {
   }
 
   runs
+}
+
+// The rest of this file defines the terms of the claims.
+
+spec fn are_rows_of(rows: [Row], entries: [Entry], grouping: Grouping) -> Bool {
+  entries.all(entry => rows.count(row => row.name.key == key_in(entry, grouping)) == 1)
+    and rows.all(row => is_row_of(row, entries, grouping))
+}
+
+spec fn is_row_of(row: Row, entries: [Entry], grouping: Grouping) -> Bool {
+  members = entries.filter(entry => key_in(entry, grouping) == row.name.key)
+  members.size > 0 and are_totals(row.totals, members)
+}
+
+spec fn key_in(entry: Entry, grouping: Grouping) -> Text {
+  if grouping is :rope { entry.rope.key } else { entry.boat.key }
+}
+
+spec fn are_totals(totals: Totals, entries: [Entry]) -> Bool {
+  is_total(totals.wet, entries, :wet) and is_total(totals.drained, entries, :drained)
+}
+
+spec type Column = entries | out_of | length | weight | worked_out | spoiled
+
+spec fn is_total(sum: Total, entries: [Entry], basis: Basis) -> Bool {
+  every column: Column {
+    cell(sum, column) == entries.sum(entry => added_by(entry, basis, column))
+  }
+}
+
+spec fn is_too_large(entries: [Entry], basis: Basis) -> Bool {
+  entries.sum(entry => added_by(entry, basis, :length)) >= 1 << 63
+    or entries.sum(entry => added_by(entry, basis, :weight)) >= 1 << 63
+}
+
+spec fn cell(sum: Total, column: Column) -> Int {
+  match column {
+    :entries => sum.entries
+    :out_of => sum.out_of
+    :length => sum.length.units
+    :weight => sum.weight.units
+    :worked_out => sum.worked_out.units
+    :spoiled => sum.spoiled.units
+  }
+}
+
+// What one entry adds to a column.
+spec fn added_by(entry: Entry, basis: Basis, column: Column) -> Int {
+  claim result >= 0
+
+  on_basis = if basis is :wet { entry.crop.wet } else { entry.crop.drained }
+  amount = on_basis else return if column is :out_of { 1 } else { 0 }
+  match column {
+    :entries | :out_of => 1
+    :length => entry.span.end.units - entry.span.start.units
+    :weight => amount.weight.units
+    :worked_out => if amount.is_weighed { 0 } else { amount.weight.units }
+    :spoiled => amount.spoiled.units
+  }
 }

@@ -18,7 +18,7 @@ const mixed = """
   """
 
 fn outline(grouping: Grouping) -> List<Text> {
-  groups(entries_in(mixed), grouping).map(group => "{group.name.text}: {group.entries.size}")
+  breakdown(entries_in(mixed), grouping).rows.map(row => "{row.name.text}: {row.totals.wet.out_of}")
 }
 
 expect outline(:rope) == ["A2: 1", "A10: 2", "B1: 1"]

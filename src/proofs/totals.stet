@@ -1,0 +1,51 @@
+// Why the rows of a table add up to its last line.
+part of totals
+
+proof fn rows_add_up(
+  rows: [Row],
+  entries: [Entry],
+  grouping: Grouping,
+  basis: Basis,
+  column: Column,
+) {
+  require are_rows_of(rows, entries, grouping)
+  claim rows.sum(row => cell(row.totals.on(basis), column))
+    == entries.sum(entry => added_by(entry, basis, column))
+
+  sum_by_rows(rows, entries, grouping, entry => added_by(entry, basis, column))
+  sum_same(
+    rows,
+    row => cell(row.totals.on(basis), column),
+    row => entries
+      .filter(entry => key_in(entry, grouping) == row.name.key)
+      .sum(entry => added_by(entry, basis, column)),
+  )
+}
+
+// If each entry has exactly one row, any sum over the entries can be taken row by row.
+proof fn sum_by_rows(rows: [Row], entries: [Entry], grouping: Grouping, f: fn(Entry) -> Int) {
+  require entries.all(entry => rows.count(row => row.name.key == key_in(entry, grouping)) == 1)
+  claim rows.sum(row => entries.filter(entry => key_in(entry, grouping) == row.name.key).sum(f))
+    == entries.sum(f)
+
+  if entries.last() is some(last) {
+    before = entries[..entries.size - 1]
+    sum_by_rows(rows, before, grouping, f)
+    one_more_entry(rows, before, last, grouping, f)
+    prove before + [last] == entries
+  }
+}
+
+proof fn one_more_entry(
+  rows: [Row],
+  before: [Entry],
+  last: Entry,
+  grouping: Grouping,
+  f: fn(Entry) -> Int,
+) {
+  claim rows.sum(
+    row => (before + [last]).filter(entry => key_in(entry, grouping) == row.name.key).sum(f)
+  )
+    == rows.sum(row => before.filter(entry => key_in(entry, grouping) == row.name.key).sum(f))
+      + f(last) * rows.count(row => row.name.key == key_in(last, grouping))
+}
