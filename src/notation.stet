@@ -4,6 +4,8 @@
 //   rope A1 0-50m wet 400kg drained 340kg loss 15% of wet spoiled 4% of drained
 //
 // Whether an entry's figures make sense together is left to the reconcile module.
+part grammar
+
 import unicode
 import ./names
 import ./units { Basis, Kg, Metres, Percent }
@@ -115,6 +117,13 @@ fn read_rope(edit line: Words) -> Text {
 }
 
 fn read_span(edit line: Words) -> Span {
+  claim line.all == old line.all
+  claim succeeds == (span_at(line.all, old line.at) is not none)
+  claim if succeeds {
+    span_at(line.all, old line.at) == (result.start.units, result.end.units)
+      and line.at == after_unit(line.all, old line.at, "m")
+  }
+
   wanted = "a span such as 0-50m"
   word = line.demand(wanted)
   range = with_unit(edit line, word, "m") else fail word.unexpected(wanted)
@@ -126,6 +135,12 @@ fn read_span(edit line: Words) -> Span {
 }
 
 fn read_weight(edit line: Words) -> Weight {
+  claim succeeds == (grams_at(line.all, old line.at) is not none)
+  claim if succeeds {
+    is_weight_at(line.all, old line.at, result)
+      and line.at == after_unit(line.all, old line.at, weight_unit(line.all, old line.at))
+  }
+
   wanted = "a weight such as 412.5kg or 1.2t"
   word = line.demand(wanted)
   weight = if with_unit(edit line, word, "kg") is some(kilograms) {
@@ -145,6 +160,14 @@ fn read_share(edit line: Words) -> Share {
     line.at >= old line.at + 3
       and line.all[line.at - 2].lower == "of"
       and line.all[line.at - 1].lower == if result.of is :wet { "wet" } else { "drained" }
+  }
+
+  claim succeeds
+    == (number_at(line.all, old line.at, "%") is not none
+      and basis_at(line.all, old line.at) is not none)
+  claim if succeeds {
+    is_share_at(line.all, old line.at, result)
+      and line.at == after_unit(line.all, old line.at, "%") + 2
   }
 
   wanted = "a percentage such as 15% of wet"
