@@ -58,3 +58,90 @@ spec fn span_at(all: [Word], at: Int) -> (Int, Int)? {
   end = try units.thousandths(try second)
   if start < end { (start, end) } else { none }
 }
+
+// The "wet" in "of wet" doesn't name a field.
+spec fn names_field(all: [Word], at: Int, field: Field) -> Bool {
+  match field {
+    :wet => is_word(all, at, "wet") and not is_word(all, at - 1, "of")
+    :drained => is_word(all, at, "drained") and not is_word(all, at - 1, "of")
+    :loss => is_word(all, at, "loss")
+    :spoiled => is_word(all, at, "spoiled")
+  }
+}
+
+// Whether `figures` has, in `field`, just what's written at `at`.
+spec fn is_figure_at(all: [Word], at: Int, field: Field, figures: Figures) -> Bool {
+  match field {
+    :wet => is_weight_at(all, at, figures.wet)
+    :drained => is_weight_at(all, at, figures.drained)
+    :loss => is_share_at(all, at, figures.loss)
+    :spoiled => is_share_at(all, at, figures.spoiled)
+  }
+}
+
+spec fn is_given(figures: Figures, field: Field) -> Bool {
+  match field {
+    :wet => figures.wet is not none
+    :drained => figures.drained is not none
+    :loss => figures.loss is not none
+    :spoiled => figures.spoiled is not none
+  }
+}
+
+// Whether word `at` is the % of a loss or a spoilage that says its weight, and is in `figures`.
+spec fn is_kept_percent(all: [Word], at: Int, figures: Figures) -> Bool {
+  number = if is_word(all, at, "%") { at - 1 } else { at }
+  (is_word(all, number - 1, "loss") and is_share_at(all, number, figures.loss))
+    or (is_word(all, number - 1, "spoiled") and is_share_at(all, number, figures.spoiled))
+}
+
+// Where the figure at `at` ends, if it's well written for `field`.
+spec fn after_figure(all: [Word], at: Int, field: Field) -> Int? {
+  claim if result is some(end) { at < end <= all.size }
+
+  if field is :wet | :drained {
+    if grams_at(all, at) is none { return none }
+    return after_unit(all, at, weight_unit(all, at))
+  }
+
+  if number_at(all, at, "%") is none or basis_at(all, at) is none { return none }
+  after_unit(all, at, "%") + 2
+}
+
+spec fn field_named(word: Word) -> Field? {
+  if word.lower == "wet" {
+    :wet
+  } else if word.lower == "drained" {
+    :drained
+  } else if word.lower == "loss" {
+    :loss
+  } else if word.lower == "spoiled" {
+    :spoiled
+  } else {
+    none
+  }
+}
+
+// Whether the rest of the line is well-written fields, with none given twice or already in `seen`.
+spec fn are_fields(all: [Word], at: Int, seen: [Field]) -> Bool {
+  decreases all.size - at
+
+  word = all.get(at) else return true
+  field = field_named(word) else return false
+  end = after_figure(all, at + 1, field) else return false
+  not seen.has(field) and are_fields(all, end, seen + [field])
+}
+
+spec fn is_rope_name(word: Word) -> Bool {
+  not word.lower.has('%')
+    and names.has_letter_or_digit(word.text)
+    and not names.has_symbol(word.text)
+}
+
+// Whether the line from `at` on is a rope's name, a span and then fields.
+pub spec fn is_entry(all: [Word], at: Int) -> Bool {
+  all.get(at) is some(name)
+    and is_rope_name(name)
+    and span_at(all, at + 1) is not none
+    and are_fields(all, after_unit(all, at + 1, "m"), [])
+}

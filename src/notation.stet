@@ -77,13 +77,71 @@ fn leading_letters(text: Str) -> Str {
 
 // Reads what follows the word "rope".
 pub fn read_entry(edit line: Words) -> WrittenEntry {
+  // Every line that follows the notation is read, and no other.
+  claim succeeds == is_entry(line.all, old line.at)
+  claim if succeeds {
+    result.rope == line.all[old line.at].text
+      and span_at(line.all, old line.at + 1) == (result.span.start.units, result.span.end.units)
+  }
+
+  // Every percentage on the line says which weight it's a share of, and is in its own field.
+  claim if succeeds {
+    every i in old line.at..line.all.size {
+      if line.all[i].lower.has('%') { is_kept_percent(line.all, i, result.figures) }
+    }
+  }
+
+  // Each field that the line names has the figure that follows the name, and the others are empty.
+  claim if succeeds {
+    every field: Field {
+      every i in old line.at + 1..line.all.size {
+        if names_field(line.all, i, field) { is_figure_at(line.all, i + 1, field, result.figures) }
+      }
+    }
+  }
+
+  claim if succeeds {
+    every field: Field {
+      if is_given(result.figures, field) {
+        any i in old line.at + 1..line.all.size { names_field(line.all, i, field) }
+      }
+    }
+  }
+
   rope = read_rope(edit line)
   span = read_span(edit line)
   var figures = Figures {}, columns = Map<Field, Int>()
+  spec all = line.all
+  spec start = old line.at
+  spec var seen: [Field] = []
   while line.next() is some(word) {
+    invariant line.all == all and start + 1 < line.at
+    invariant not is_word(all, line.at - 1, "of")
+    invariant is_entry(all, start) == are_fields(all, line.at, seen)
+    invariant every field: Field {
+      columns.has(field) == seen.has(field) and columns.has(field) == is_given(figures, field)
+    }
+
+    invariant every i in start..line.at {
+      if all[i].lower.has('%') { is_kept_percent(all, i, figures) }
+    }
+
+    invariant every field: Field {
+      every i in start + 1..line.at {
+        if names_field(all, i, field) { is_figure_at(all, i + 1, field, figures) }
+      }
+    }
+
+    invariant every field: Field {
+      if is_given(figures, field) {
+        any i in start + 1..line.at { names_field(all, i, field) }
+      }
+    }
+
     field = Field.from_name(word.lower) else fail unknown_field(word)
     if columns.has(field) { fail word.mistake("\"{field.name}\" is given twice") }
     columns[field] = word.column
+    spec seen = seen + [field]
     match field {
       :wet => figures.wet = read_weight(edit line)
       :drained => figures.drained = read_weight(edit line)
@@ -102,7 +160,7 @@ fn unknown_field(word: Word) -> Mistake {
 
 fn read_name(edit line: Words, wanted: Str) -> Word {
   word = line.demand(wanted)
-  if word.text.has('%') { fail word.unexpected(wanted) }
+  if word.lower.has('%') { fail word.unexpected(wanted) }
   word
 }
 
