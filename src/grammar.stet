@@ -145,3 +145,10 @@ pub spec fn is_entry(all: [Word], at: Int) -> Bool {
     and span_at(all, at + 1) is not none
     and are_fields(all, after_unit(all, at + 1, "m"), [])
 }
+
+// Whether a span, a weight or a percentage is written at `at`.
+pub spec fn has_figure(all: [Word], at: Int) -> Bool {
+  span_at(all, at) is not none
+    or grams_at(all, at) is not none
+    or (all.get(at) is some(word) and word.lower.has('%'))
+}

@@ -34,9 +34,23 @@ pub data WrittenEntry { rope: Text, span: Span, figures: Figures, columns: Map<F
 // Reads what follows the word "boat". A name may have any number of words, so care is needed that
 // an entry on the same line doesn't vanish into it.
 pub fn read_boat(edit line: Words) -> Text {
+  // Nothing that an entry could have as its span, a weight or a percentage is taken for a name.
+  claim if succeeds {
+    every i in old line.at..line.all.size { not has_figure(line.all, i) }
+  }
+
+  // The name is all of the rest of the line.
+  claim if succeeds {
+    result == line.all[old line.at..].map(word => word.text).join(" ")
+  }
+
   first = line.at
   var parts = List<Text>()
   loop {
+    invariant line.all == old line.all and first <= line.at
+    invariant parts == line.all[first..line.at].map(word => word.text)
+    invariant every i in first..line.at { not has_figure(line.all, i) }
+
     at = line.at
     word = read_name(edit line, "the boat's name")
     parts.push(word.text)
@@ -56,20 +70,24 @@ pub fn read_boat(edit line: Words) -> Text {
   name
 }
 
-const digit_set = ascii_set("0123456789")
-
 // Whether a word looks like a span or a weight, even one that's badly written. A plain number
 // doesn't, since "Tern 2" and "N-45-T" are names.
 fn is_figure(all: [Word], at: Size) -> Bool {
+  claim if grams_at(all, at) is not none or span_at(all, at) is not none { result }
+
   word = all[at].lower
   follows_weight = at > 0 and Basis.from_name(leading_letters(all[at - 1].lower)) is not none
   is_before_unit = all.get(at + 1) is some(next) and starts_with_unit(next.lower)
   (follows_weight and word.bytes.first() is some('0'..='9'))
     or (is_before_unit and word.bytes.last() is some('0'..='9'))
-    or word.split_in(digit_set)[1..].any(after_digit => starts_with_unit(after_digit))
+    or any i in 0..word.size { word[i].is_digit() and starts_with_unit(word[i + 1..]) }
 }
 
-fn starts_with_unit(text: Str) -> Bool { leading_letters(text) is "m" | "kg" | "t" }
+fn starts_with_unit(text: Str) -> Bool {
+  claim if text == "m" or text == "kg" or text == "t" { result }
+
+  leading_letters(text) is "m" | "kg" | "t"
+}
 
 fn leading_letters(text: Str) -> Str {
   unicode.split_prefix_where(text, c => unicode.is_letter(c)).0

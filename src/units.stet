@@ -34,6 +34,7 @@ pub spec fn thousandths(text: [u8]) -> Int? {
   opaque
 
   claim if result is some(number) { 0 <= number < 1 << 63 }
+  claim if result is not none { text.last() is some('0'..='9') }
   claim if result is not none {
     text.size > 0 and every byte in text { byte is '0'..='9' | '.' }
   }
