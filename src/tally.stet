@@ -1,4 +1,5 @@
 // Reads whole tally files into entries that make sense by themselves, and refusals for the rest.
+import ./lines { Cut, Line }
 import ./names { Name }
 import ./notation { Span }
 import ./reconcile { Crop, Tolerance }
@@ -20,20 +21,19 @@ pub data Tally { entries: List<Entry> = [], refusals: List<Refusal> = [] }
 type Boat = not_named | named(Name) | in_doubt(since_line: Int)
 
 pub fn Tally.add_file(edit self, file: Str, contents: [u8], tolerance: Tolerance) {
-  var boat = Boat.not_named
+  // Earlier files lose nothing, and have no say in this one's boats.
+  claim @entries == old @entries + credit(file, lines_in(contents, tolerance)).entries
+  claim @refusals == old @refusals + credit(file, lines_in(contents, tolerance)).refusals
 
+  Tally { entries, refusals } = credit(file, lines_in(contents, tolerance))
+  @entries.append(entries)
+  @refusals.append(refusals)
+}
+
+// Files that were joined together can have a byte-order mark on any line.
+fn lines_in(contents: [u8], tolerance: Tolerance) -> List<Line> {
   text = with_plain_line_ends(contents)
-  for index, written in text.lines() {
-    // Files that were joined together can have a byte-order mark on any line.
-    line = Words(written.trim_prefix("\u{feff}"))
-    first = line.all.first() else continue
-    place = Place { file, line: index + 1, column: first.column }
-    @add_line(line, place, edit boat, tolerance) catch mistake {
-      at_fault = Place { ..place, column: mistake.column }
-      @refusals.push(Refusal { place: at_fault, reason: mistake.reason })
-      if may_have_named_boat(line) { boat = :in_doubt(place.line) }
-    }
-  }
+  text.lines().map(line => lines.read(Words(line.trim_prefix("\u{feff}")), tolerance))
 }
 
 // If these didn't end a line, a comment would swallow the lines that an editor shows below it. Word
@@ -49,48 +49,107 @@ fn with_plain_line_ends(contents: [u8]) -> Text {
   text
 }
 
-// The entries below a line such as "baot Tern" mustn't go to the boat that was named above it.
-// "boat" may be a part of a word, as when files are joined and the first has no final line end.
-fn may_have_named_boat(line: Words) -> Bool {
-  line.all.first()?.lower != "rope" or line.all.any(word => word.lower.contains("boat"))
-}
+// Gives each cut in one file to its boat.
+fn credit(file: Str, take all: List<Line>) -> Tally {
+  // Nothing goes missing. Each line but a blank one or a boat's is one entry or one refusal.
+  claim every i in 0..(old all).size { mentions(result, i + 1) == due((old all)[i]) }
 
-fn Tally.add_line(
-  edit self,
-  take line: Words,
-  place: Place,
-  edit boat: Boat,
-  tolerance: Tolerance,
-) {
-  line.check_readable()
-  keyword = line.demand("a line")
-  match keyword.lower {
-    "boat" => boat = :named(Name(notation.read_boat(edit line)))
-    "rope" => @entries.push(read_entry(edit line, place, boat, tolerance))
-    else => fail keyword.unexpected("a line that starts with \"boat\" or \"rope\"")
-  }
-}
+  // An entry is the cut on its line, and goes to the boat that's in force there.
+  claim every entry in result.entries { is_from(entry, file, old all) }
 
-fn read_entry(edit line: Words, place: Place, boat: Boat, tolerance: Tolerance) -> Entry {
-  written = notation.read_entry(edit line)
-  crop = reconcile.reconcile(written.figures, tolerance) catch mismatch {
-    column = match mismatch.field() {
-      some(field) => written.columns.get(field) else panic("only a given field can be wrong")
-      none => place.column
+  // A refusal is at its line's mistake, or else is of a cut with no boat in force.
+  claim every refusal in result.refusals { is_explained(refusal, file, old all) }
+
+  spec given = all
+  var tally = Tally {}, boat = Boat.not_named
+  for index, line in take all {
+    invariant every i in 0..given.size {
+      mentions(tally, i + 1) == if i < index { due(given[i]) } else { 0 }
     }
 
-    fail Mistake { column, reason: mismatch.reason(tolerance) }
+    invariant every entry in tally.entries { is_from(entry, file, given) }
+    invariant every refusal in tally.refusals { is_explained(refusal, file, given) }
+    invariant match boat {
+      :named(name) => boat_in_force(given, index) == name
+      else => boat_in_force(given, index) is none
+    }
+
+    number = index + 1
+    match take line {
+      :blank => {}
+      :boat(name) => boat = :named(name)
+      :cut(cut) => {
+        place = Place { file, line: number, column: cut.column }
+        match boat {
+          :named(name) => {
+            Cut { rope, span, crop, .. } = take cut
+            tally.entries.push(Entry { place, boat: name, rope, span, crop })
+          }
+          :not_named => tally.refusals.push(Refusal { place, reason: no_boat_yet })
+          :in_doubt(since) => {
+            reason = "the boat is unknown, since line {since} may have been meant to change it"
+            tally.refusals.push(Refusal { place, reason })
+          }
+        }
+      }
+      :bad_cut(mistake) => tally.refusals.push(refusal_of(file, number, mistake))
+      :maybe_boat(mistake) => {
+        tally.refusals.push(refusal_of(file, number, mistake))
+        boat = :in_doubt(number)
+      }
+    }
   }
 
-  Entry { place, boat: boat.to_credit(place), rope: Name(written.rope), span: written.span, crop }
+  tally
 }
 
-fn Boat.to_credit(self, place: Place) -> Name {
-  reason: Text = match self {
-    :named(name) => return name
-    :not_named => "no boat is named yet; put a line such as \"boat Tern\" above this one"
-    :in_doubt(line) => "the boat is unknown, since line {line} may have been meant to change it"
-  }
+const no_boat_yet = `no boat is named yet; put a line such as "boat Tern" above this one`
 
-  fail Mistake { column: place.column, reason }
+fn refusal_of(file: Str, line: Int, mistake: Mistake) -> Refusal {
+  Refusal { place: Place { file, line, column: mistake.column }, reason: mistake.reason }
+}
+
+// The rest of this file defines the terms of the claims.
+
+spec fn mentions(tally: Tally, line: Int) -> Int {
+  tally.entries.count(entry => entry.place.line == line)
+    + tally.refusals.count(refusal => refusal.place.line == line)
+}
+
+spec fn due(line: Line) -> Int {
+  if line is :blank | :boat(_) { 0 } else { 1 }
+}
+
+// The nearest line above `at` that named a boat, or may have been meant to, decides.
+spec fn boat_in_force(all: [Line], at: Int) -> Name? {
+  decreases at
+
+  match try all.get(at - 1) {
+    :boat(name) => name
+    :maybe_boat(_) => none
+    :blank | :cut(_) | :bad_cut(_) => boat_in_force(all, at - 1)
+  }
+}
+
+spec fn is_from(entry: Entry, file: Str, all: [Line]) -> Bool {
+  at = entry.place.line - 1
+  entry.place.file == file
+    and boat_in_force(all, at) == entry.boat
+    and all.get(at) == :cut(Cut {
+      column: entry.place.column,
+      rope: entry.rope,
+      span: entry.span,
+      crop: entry.crop,
+    })
+}
+
+spec fn is_explained(refusal: Refusal, file: Str, all: [Line]) -> Bool {
+  at = refusal.place.line - 1
+  line = all.get(at) else return false
+  refusal.place.file == file and match line {
+    :bad_cut(mistake) | :maybe_boat(mistake) =>
+      refusal.place.column == mistake.column and refusal.reason == mistake.reason
+    :cut(cut) => refusal.place.column == cut.column and boat_in_force(all, at) is none
+    :blank | :boat(_) => false
+  }
 }
