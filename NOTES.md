@@ -11,6 +11,9 @@
 - **Which spellings are one rope?** There's no list of the farm's ropes to check a name against. So
   `A1'` is taken for `A1`, while `A01`, or `A1` with a Cyrillic A, is another rope, and an overlap
   with it isn't seen. Boats' names are matched in the same way.
+- **Should every refused line put the boat in doubt?** For now, one that starts with `rope` and
+  doesn't have `boat` in it leaves the boat as it was, so that one slip doesn't hold out a whole
+  tally. So after `rope A1 0-5m wet 4kg Skua`, which is refused, entries don't go to Skua.
 
 ## Rules that must always hold
 1. A percentage that doesn't say whether it's of the wet or the drained weight is never accepted.

@@ -1,3 +1,5 @@
+import ./units { Kg }
+
 fn read_files(files: [Str]) -> Tally {
   var tally = Tally {}
   for index, text in files { tally.add_file("f{index + 1}", text, 0.5) }
@@ -77,4 +79,50 @@ test "bytes that aren't UTF-8 only matter outside a comment" {
   latin_o: [u8; 1] = [0xf8]
   tally.add_file("f", concat(["boat Tern # ", latin_o, "\nrope S", latin_o, " 0-5m wet 4kg"]), 0.5)
   expect tally.reasons() == ["f:2:6 this word has a character that's invisible or isn't UTF-8"]
+}
+
+// Each weight says whose it is, so that it can be found after the damage.
+const two_boats = """
+  boat Tern
+  rope A1 0-5m wet 111kg
+  boat Skua
+  rope B1 0-5m wet 222kg
+  rope B2 0-5m wet 333kg
+  """
+
+// Checks that each weight that's still written is listed as refused, or else is in an entry that
+// isn't the other boat's.
+fn expect_no_harm(text: Str) {
+  tally = read_files([text])
+  for index, line in text.lines() {
+    for (weight, other_boat) in [(111, "Skua"), (222, "Tern"), (333, "Tern")] {
+      if not line.contains(" {weight}kg") { continue }
+      if tally.refusals.any(refusal => refusal.place.line == index + 1) { continue }
+      entry = tally.entries.first_where(entry => entry.crop.wet?.weight == Kg(weight))
+      expect (text, entry is some(found) and found.boat.text != other_boat) == (text, true)
+    }
+  }
+}
+
+test "no slip of one character loses a weight or gives it to the other boat" {
+  for at in 0..two_boats.size {
+    for slip in ["", " ", "\n", "x", "1", ":", ",", "%", "\u{200b}"] {
+      expect_no_harm(two_boats[..at] + slip + two_boats[at..])
+      expect_no_harm(two_boats[..at] + slip + two_boats[at + 1..])
+    }
+  }
+}
+
+test "nor does leaving out one word" {
+  words = two_boats.replace("\n", " \n ").split(' ').list()
+  for left_out in 0..words.size {
+    expect_no_harm(words[..left_out].join(" ") + " " + words[left_out + 1..].join(" "))
+  }
+}
+
+// This takes two slips, and can't be told from a note with no # before it. See NOTES.md.
+test "a stray word after an entry is refused, but isn't taken for a change of boat" {
+  tally = read_files(["boat Tern\nrope A1 0-5m wet 111kg Skua\nrope B1 0-5m wet 222kg"])
+  expect tally.reasons() == [`f1:2:24 expected wet, drained, loss or spoiled, but found "Skua"`]
+  expect tally.credits() == ["f1:3:1 Tern B1"]
 }
