@@ -30,6 +30,11 @@ pub fn separate(take entries: List<Entry>) -> Harvest {
   claim every entry in result.counted { sharers(old entries, entry) == 1 }
   claim every held in result.held_out { sharers(old entries, held.entry) > 1 }
 
+  // The entry that it's listed with is a real one, which it does overlap.
+  claim every held in result.held_out {
+    (old entries).has(held.other) and share_rope(held.entry, held.other)
+  }
+
   entries.sort_by(entry => (entry.rope.key[..], entry.span.start))
   partners = find_partners(entries)
   var counted = List<Entry>(), held_out = List<Overlap>()
