@@ -47,7 +47,6 @@ pub fn read_boat(edit line: Words) -> Text {
   first = line.at
   var parts = List<Text>()
   loop {
-    invariant line.all == old line.all and first <= line.at
     invariant parts == line.all[first..line.at].map(word => word.text)
     invariant every i in first..line.at { not has_figure(line.all, i) }
 

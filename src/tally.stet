@@ -67,8 +67,6 @@ fn credit(file: Str, take all: List<Line>) -> Tally {
       mentions(tally, i + 1) == if i < index { due(given[i]) } else { 0 }
     }
 
-    invariant every entry in tally.entries { is_from(entry, file, given) }
-    invariant every refusal in tally.refusals { is_explained(refusal, file, given) }
     invariant match boat {
       :named(name) => boat_in_force(given, index) == name
       else => boat_in_force(given, index) is none

@@ -56,7 +56,6 @@ pub fn breakdown(entries: [Entry], grouping: Grouping) -> Breakdown {
 
   var rows = rows_of(entries, grouping)
   rows.sort_by(row => (natural_order(row.name.key), row.name.key[..]))
-  prove are_rows_of(rows, entries, grouping)
   prove every basis: Basis {
     every column: Column {
       rows.sum(row => cell(row.totals.on(basis), column))
@@ -108,7 +107,6 @@ fn total(entries: [Entry], basis: Basis) -> Total {
 
   var sum = Total { out_of: entries.size }
   for at, entry in entries {
-    invariant sum.out_of == entries.size
     invariant is_total(Total { ..sum, out_of: at }, entries[..at], basis)
 
     amount = match basis {

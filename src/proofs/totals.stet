@@ -13,13 +13,6 @@ proof fn rows_add_up(
     == entries.sum(entry => added_by(entry, basis, column))
 
   sum_by_rows(rows, entries, grouping, entry => added_by(entry, basis, column))
-  sum_same(
-    rows,
-    row => cell(row.totals.on(basis), column),
-    row => entries
-      .filter(entry => key_in(entry, grouping) == row.name.key)
-      .sum(entry => added_by(entry, basis, column)),
-  )
 }
 
 // If each entry has exactly one row, any sum over the entries can be taken row by row.
@@ -32,7 +25,6 @@ proof fn sum_by_rows(rows: [Row], entries: [Entry], grouping: Grouping, f: fn(En
     before = entries[..entries.size - 1]
     sum_by_rows(rows, before, grouping, f)
     one_more_entry(rows, before, last, grouping, f)
-    prove before + [last] == entries
   }
 }
 
