@@ -40,11 +40,13 @@
   `boat` anywhere in it), entries are refused until the next good `boat` line. Such a line counts
   among the refused.
 - A name can't contain `%`. So that an entry on the same line isn't swallowed, a boat's name can't
-  have a number that's followed by `m`, `kg` or `t` or that follows `wet` or `drained`, and `rope`
+  have a number with the unit `m`, `kg` or `t`, or one that follows `wet` or `drained`, and `rope`
   can only be its first or last word. `Tern 2` and `N-45-T` are names, but `Tern 2T` isn't.
 - A comment is a line that starts with `#`, or what follows a `#` that stands alone. So `Tern #2` is
-  a name.
-- Tallies are UTF-8. Outside a comment, a line with other bytes or an invisible character is refused.
+  a name. Nothing in a comment is read, so name each tally as a file of its own: if `cat` joins one
+  that ends in a comment with no line end, the next one's first line becomes a part of that comment.
+- Tallies are UTF-8. Outside a comment, a line with other bytes or an invisible character is
+  refused.
 - Lines end in LF, CR LF or CR, or in a word processor's line break (VT, U+0085, U+2028 or U+2029).
 - In a name, punctuation counts as a space, and a space only counts between two letters or two
   digits. So `Sea-Otter` is `Sea Otter`, but `1-12` isn't `11-2`. Full-width letters are plain ones.

@@ -49,22 +49,41 @@ out" and "Spoiled" are parts of the weight beside them, and haven't been subtrac
 
 ## What's proved, and what's tested
 
-Proved, for every input:
-- The reader of percentages accepts one only if it ends in `of wet` or `of drained`, and returns it
-  as a share of that weight.
-- Given an entry's figures as they were read, it's refused if its two weights and its loss disagree
-  by more than the tolerance, and only then is a disagreement with the loss given as the reason. An
-  accepted entry keeps its weights exactly, is never heavier drained than wet, and has its spoilage
-  taken from the weight that it names.
-- No two counted entries share any rope. Each accepted entry is either counted or held out, and it's
-  held out exactly when it overlaps another accepted entry.
-- A wet total's weight and spoilage are the sums of its entries' wet figures alone, and likewise for
-  a drained total.
+The proofs start once a file has been split into lines and words, and end at the figures for the
+tables. They're about runs that finish, so they don't rule out a crash or running out of memory.
 
-Only tested: the rest of reading a tally (numbers, units, places, matching names, and which boat an
-entry belongs to), that sound entries are accepted, the other reasons for refusal, the value of a
-worked-out weight, the length and worked-out columns, grouping by rope and boat, and printing the
-report. Reports of generated tallies are compared with a plain model, and a script runs 200,000
-entries.
+Proved, for every input:
+- **Percentages.** On an accepted entry, every `%` belongs to a `loss` or a `spoiled` that ends in
+  `of wet` or `of drained`, and is kept in that field as a share of that weight.
+- **Weights and spans.** Each is kept as it was written, in its own field, and a field that wasn't
+  written is empty. Turning digits into a number is left to Stet's library.
+- **Losses.** An entry is refused if its two weights and its loss disagree by more than the
+  tolerance, and only then are they found to disagree. A worked-out weight is the nearest gram to
+  the one that makes the loss true. Spoilage is taken from the weight that it names, and an entry is
+  never heavier drained than wet.
+- **Sound entries.** An entry is accepted exactly when it follows the notation, its figures keep the
+  rules in NOTES.md and aren't too large to hold, and a boat is in force. Which characters a line or
+  a rope's name may have is only tested.
+- **Nothing goes missing.** Each line that has words is a `boat` line, or else is exactly one entry
+  or one refusal, with its file and line. No well-written span, weight or percentage is taken for a
+  part of a boat's name. Catching a badly written one there is only tested.
+- **Boats.** An entry goes to the nearest `boat` line above it in its own file. It's refused if
+  there's none, or if a line between them was refused and either doesn't start with `rope` or has
+  `boat` in it. That a good `boat` line is accepted is only tested.
+- **Overlaps.** No two counted entries share any rope. Each accepted entry is either counted or held
+  out. It's held out exactly when it overlaps another accepted entry, and is paired with one that
+  covers some of the same rope.
+- **Totals.** Each counted entry is in exactly one rope's row and one boat's row. Every column of a
+  wet row is the sum of its entries' wet figures alone, and likewise for drained. The rows add up to
+  the last line, and there's a table unless that line is too large to hold.
+
+The last two take two names for the same rope or boat if they have the same key. Which spellings
+share a key is only tested, and NOTES.md says where that can go wrong.
+
+Also only tested: splitting a file into lines and words, comments, the column and the wording of a
+refusal, the order of rows, passing each file and result from one step to the next, printing the
+report, and exit codes. Generated tallies are compared with two plain models, one for the figures,
+and one for whole runs on several files with damaged lines and mixed spellings. Another test
+makes a slip at every character of a small tally, and a script runs 200,000 entries.
 
 Checked at run time: a total too large to hold (about 9 × 10¹⁵) stops the run with exit code 2.
