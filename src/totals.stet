@@ -88,6 +88,8 @@ fn rows_of(entries: [Entry], grouping: Grouping) -> List<Row> {
       rows[i].name.key == pairs[i].key and are_totals(rows[i].totals, pairs[i].value)
     }
 
+    // A row can only overflow if the last line would.
+    proof row_is_no_larger(members, entries, grouping)
     rows.push(Row { name: grouping.name_in(members[0]), totals: totals_of(members) })
   }
 
@@ -96,6 +98,9 @@ fn rows_of(entries: [Entry], grouping: Grouping) -> List<Row> {
 
 fn totals_of(entries: [Entry]) -> Totals {
   claim if succeeds { are_totals(result, entries) }
+  claim if fails {
+    is_too_large(entries, :wet) or is_too_large(entries, :drained)
+  }
 
   Totals { wet: total(entries, :wet), drained: total(entries, :drained) }
 }

@@ -41,3 +41,11 @@ proof fn one_more_entry(
     == rows.sum(row => before.filter(entry => key_in(entry, grouping) == row.name.key).sum(f))
       + f(last) * rows.count(row => row.name.key == key_in(last, grouping))
 }
+
+proof fn row_is_no_larger(members: [Entry], entries: [Entry], grouping: Grouping) {
+  require members.size > 0
+  require members
+    == entries.filter(entry => key_in(entry, grouping) == key_in(members[0], grouping))
+  claim if is_too_large(members, :wet) { is_too_large(entries, :wet) }
+  claim if is_too_large(members, :drained) { is_too_large(entries, :drained) }
+}
