@@ -81,6 +81,25 @@ test "bytes that aren't UTF-8 only matter outside a comment" {
   expect tally.reasons() == ["f:2:6 this word has a character that's invisible or isn't UTF-8"]
 }
 
+test "a page break ends a comment, and only adds a line where it parts two" {
+  (text, line) = each(
+    ("boat Tern\n# page 1\u{c}boat Skua\nrope B1 0-5m wet 4kg", 4),
+    ("boat Tern\r\n# page 1\r\n\u{c}boat Skua\r\nrope B1 0-5m wet 4kg", 4),
+    ("boat Tern\n# page 1\u{c}\nboat Skua\nrope B1 0-5m wet 4kg", 4),
+    ("boat Tern\n# page 1\n\u{c}\nboat Skua\nrope B1 0-5m wet 4kg", 5),
+  )
+
+  expect read_files([text]).credits() == ["f1:{line}:1 Skua B1"]
+}
+
+test "a comment doesn't hide the mark where another file was joined on" {
+  tally = read_files(["boat Tern\n# torn\u{feff}boat Skua\nrope B1 0-5m wet 4kg"])
+  expect tally.reasons() == [
+    "f1:2:7 this word has a character that's invisible or isn't UTF-8",
+    "f1:3:1 the boat is unknown, since line 2 may have been meant to change it",
+  ]
+}
+
 // Each weight says whose it is, so that it can be found after the damage.
 const two_boats = """
   boat Tern
