@@ -1,3 +1,4 @@
+import unicode
 import ./units { Kg }
 
 fn read_files(files: [Str]) -> Tally {
@@ -136,6 +137,48 @@ test "nor does leaving out one word" {
   words = two_boats.replace("\n", " \n ").split(' ').list()
   for left_out in 0..words.size {
     expect_no_harm(words[..left_out].join(" ") + " " + words[left_out + 1..].join(" "))
+  }
+}
+
+// Each of these is two_boats with a comment, and only `mark` between that and the next line.
+fn with_comment_before_each_line(mark: Char) -> List<Text> {
+  lines = two_boats.lines()
+  var texts = List<Text>()
+  for at in 1..lines.size {
+    for comment in [" # torn", " #", "\n# torn", "\n#torn"] {
+      texts.push("{lines[..at].join("\n")}{comment}{mark}{lines[at..].join("\n")}")
+    }
+  }
+
+  texts
+}
+
+fn Tally.owners(self) -> List<Text> { @entries.map(entry => "{entry.boat.text} {entry.rope.text}") }
+
+const true_owners: List<Text> = ["Tern A1", "Skua B1", "Skua B2"]
+
+// These come from Unicode's tables, and not from the program's list.
+fn is_line_break(c: Char) -> Bool {
+  c.is_space() and c != '\t' and unicode.category(c) is not :space_separator
+}
+
+test "a comment ends at any white space that isn't a gap within a line" {
+  for code in 0..0x1_0000 {
+    mark = Char.of(u32(code)) else continue
+    if not is_line_break(mark) { continue }
+    for text in with_comment_before_each_line(mark) {
+      tally = read_files([text])
+      expect (text, tally.owners(), tally.reasons()) == (text, true_owners, [])
+    }
+  }
+}
+
+test "a comment never hides that a file was joined or damaged" {
+  mark = each('\u{feff}', '\u{0}', '\u{1a}', '\u{1c}', '\u{1d}', '\u{1e}')
+  for text in with_comment_before_each_line(mark) {
+    tally = read_files([text])
+    expect (text, tally.refusals.is_empty()) == (text, false)
+    expect tally.owners().all(owner => true_owners.has(owner))
   }
 }
 
