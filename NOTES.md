@@ -46,8 +46,10 @@
   a name. Nothing in a comment is read, so name each tally as a file of its own: if `cat` joins one
   that ends in a comment with no line end, the next one's first line becomes a part of that comment.
 - Tallies are UTF-8. Outside a comment, a line with other bytes or an invisible character is
-  refused.
+  refused. Even in a comment, so is a sign that a file was joined or damaged: a NUL, Ctrl-Z, U+001C
+  to U+001E, or a byte-order mark that doesn't start the line.
 - Lines end in LF, CR LF or CR, or in a word processor's line break (VT, U+0085, U+2028 or U+2029).
+  A page break (FF) ends one too, unless it's beside another line end.
 - In a name, punctuation counts as a space, and a space only counts between two letters or two
   digits. So `Sea-Otter` is `Sea Otter`, but `1-12` isn't `11-2`. Full-width letters are plain ones.
 - A name needs a letter or a digit, and a rope's can't have a symbol, such as `+` or `=`.

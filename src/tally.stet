@@ -37,8 +37,18 @@ fn lines_in(contents: [u8], tolerance: Tolerance) -> List<Line> {
 }
 
 // If these didn't end a line, a comment would swallow the lines that an editor shows below it. Word
-// processors and phones write the last four. CR LF has to come before CR.
-const other_line_ends: List<Text> = ["\r\n", "\r", "\u{b}", "\u{85}", "\u{2028}", "\u{2029}"]
+// processors and phones write those after CR. A pair has to come before its parts.
+const other_line_ends: List<Text> = [
+  "\r\n",
+  "\r",
+  "\u{b}",
+  "\u{85}",
+  "\u{2028}",
+  "\u{2029}",
+  "\n\u{c}",  // A page break beside a line end adds no line, so that numbers match an editor's.
+  "\u{c}\n",
+  "\u{c}",
+]
 
 fn with_plain_line_ends(contents: [u8]) -> Text {
   var text = contents.utf8_lossy()

@@ -14,19 +14,31 @@ pub type Words { pub readonly all: List<Word>, pub readonly at: Size = 0, end_co
 // A comment is a line that starts with #, or the rest of a line after a # that stands alone. Any
 // other # is kept, so that "boat Tern #2" isn't taken for "boat Tern".
 pub fn Words.new(line: Str) -> Words {
-  var all = List<Word>(), rest = line, column = 1
+  var all = List<Word>(), rest = line, column = 1, end_column = 1
   loop {
     (gap, from_word) = unicode.split_prefix_where(rest, c => c.is_space())
     (text, after) = unicode.split_prefix_where(from_word, c => not c.is_space())
-    if text.is_empty() or text == "#" or (all.is_empty() and text.starts_with("#")) { break }
+    if text.is_empty() { break }
     column += gap.char_count()
-    all.push(Word { text, lower: text.lower_ascii(), column })
-    column += text.char_count()
-    rest = after
+    if text == "#" or (all.is_empty() and text.starts_with("#")) {
+      (comment, from_seam) = unicode.split_prefix_where(from_word, c => not is_seam(c))
+      column += comment.char_count()
+      rest = from_seam
+    } else {
+      all.push(Word { text, lower: text.lower_ascii(), column })
+      column += text.char_count()
+      end_column = column
+      rest = after
+    }
   }
 
-  Words { all, end_column: column }
+  Words { all, end_column }
 }
+
+// A byte-order mark, an end-of-file mark, a separator or a NUL shows where a file was joined to
+// another or damaged. A comment stops there, so that the line is refused for that character, and
+// what follows isn't dropped in silence.
+fn is_seam(c: Char) -> Bool { c is '\u{feff}' | '\u{1a}' | '\u{1c}'..='\u{1e}' | '\u{0}' }
 
 pub fn Words.next(edit self) -> Word? {
   word = try @all.get(@at)
