@@ -75,6 +75,13 @@ test "entries below a spoiled boat line don't go to the boat before it" {
     == ["f1:3:1 the boat is unknown, since line 2 may have been meant to change it"]
 }
 
+test "a boat's number isn't dropped as a comment" {
+  tally = read_files(["boat Tern # 1\nrope A1 0-5m wet 4kg\nboat Tern # 2\nrope B1 0-5m wet 4kg"])
+  expect tally.credits() == []
+  expect tally.reasons()[2]
+    == "f1:3:11 this could be the boat's number or a comment; write #2, or add a word to the comment"
+}
+
 test "bytes that aren't UTF-8 only matter outside a comment" {
   var tally = Tally {}
   latin_o: [u8; 1] = [0xf8]
