@@ -82,6 +82,30 @@ test "a boat's number isn't dropped as a comment" {
     == "f1:3:11 this could be the boat's number or a comment; write #2, or add a word to the comment"
 }
 
+test "however a boat's number is set off, its harvest never goes to the boat without one" {
+  number = each("2", "12", "２")
+  after = each("", ":", "  # late")
+  for code in 0x21..0x7f {
+    mark = Char(u8(code))
+    for between in ["{mark}", " {mark}", "{mark} ", " {mark} ", "\t{mark}\t"] {
+      line = "boat Tern{between}{number}{after}"
+      tally = read_files(["boat Tern\nrope A1 0-5m wet 4kg\n{line}\nrope B1 0-5m wet 4kg"])
+      is_kept_apart = match tally.entries[..] {
+        [first, second] => first.boat.key != second.boat.key
+        else => not tally.refusals.is_empty()
+      }
+
+      expect (line, is_kept_apart) == (line, true)
+    }
+  }
+}
+
+test "any other comment leaves a boat's name alone" {
+  comment = each("#", "# late", "# 3 crew", "# trip 2", "# 06:30", "# 2027-01-06", "# 2nd", "# ?")
+  tally = read_files(["boat Tern {comment}\nrope A1 0-5m wet 4kg # 2"])
+  expect (tally.credits(), tally.reasons()) == (["f1:2:1 Tern A1"], [])
+}
+
 test "bytes that aren't UTF-8 only matter outside a comment" {
   var tally = Tally {}
   latin_o: [u8; 1] = [0xf8]
