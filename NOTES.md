@@ -43,8 +43,9 @@
   have a number with the unit `m`, `kg` or `t`, or one that follows `wet` or `drained`, and `rope`
   can only be its first or last word. `Tern 2` and `N-45-T` are names, but `Tern 2T` isn't.
 - A comment is a line that starts with `#`, or what follows a `#` that stands alone. So `Tern #2` is
-  a name. Nothing in a comment is read, so name each tally as a file of its own: if `cat` joins one
-  that ends in a comment with no line end, the next one's first line becomes a part of that comment.
+  a name. A `boat` line whose comment is just a number, as in `boat Tern # 2`, is refused.
+- Name each tally as a file of its own: if `cat` joins one that ends in a comment with no line end,
+  the next one's first line becomes a part of that comment.
 - Tallies are UTF-8. Outside a comment, a line with other bytes or an invisible character is
   refused. Even in a comment, so is a sign that a file was joined or damaged: a NUL, Ctrl-Z, U+001C
   to U+001E, or a byte-order mark that doesn't start the line.

@@ -31,6 +31,12 @@ fn key_of(text: Str) -> Text {
   key
 }
 
+// "2" and "(2)" are numbers, but "06:30" and "3 crew" aren't.
+pub fn is_number(text: Str) -> Bool {
+  key = Name(text).key
+  not key.is_empty() and key.chars.all(c => unicode.is_digit(c))
+}
+
 // A ditto mark or a "?" names nothing.
 pub fn has_letter_or_digit(text: Str) -> Bool {
   text.chars.any(c => unicode.is_letter(c) or unicode.is_digit(c))

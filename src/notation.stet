@@ -66,8 +66,17 @@ pub fn read_boat(edit line: Words) -> Text {
 
   name = parts.join(" ")
   if not names.has_letter_or_digit(name) { fail line.all[first].unexpected("the boat's name") }
+
+  // Otherwise "Tern # 1" and "Tern # 2" would be one boat.
+  if line.comment is some(comment) and names.is_number(comment.text.cut('#').0) {
+    fail Mistake { column: comment.column, reason: number_or_comment }
+  }
+
   name
 }
+
+const number_or_comment =
+  "this could be the boat's number or a comment; take out the space after #, or add a word"
 
 // Whether a word looks like a span or a weight, even one that's badly written. A plain number
 // doesn't, since "Tern 2" and "N-45-T" are names.

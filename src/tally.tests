@@ -79,7 +79,8 @@ test "a boat's number isn't dropped as a comment" {
   tally = read_files(["boat Tern # 1\nrope A1 0-5m wet 4kg\nboat Tern # 2\nrope B1 0-5m wet 4kg"])
   expect tally.credits() == []
   expect tally.reasons()[2]
-    == "f1:3:11 this could be the boat's number or a comment; write #2, or add a word to the comment"
+    == "f1:3:11 this could be the boat's number or a comment; "
+      + "take out the space after #, or add a word"
 }
 
 test "however a boat's number is set off, its harvest never goes to the boat without one" {

@@ -7,22 +7,30 @@ pub data Mistake { column: Int, reason: Text }
 // `lower` is for matching keywords and units, which may be written in any case.
 pub data Word { text: Text, lower: Text, column: Int }
 
+// `text` is what follows the #, and `column` is where the # is.
+pub data Comment { text: Text, column: Int }
+
 // The words of one line, and how many of them have been read.
-pub type Words { pub readonly all: List<Word>, pub readonly at: Size = 0, end_column: Int }
-  where at <= all.size
+pub type Words {
+  pub readonly all: List<Word>,
+  pub readonly at: Size = 0,
+  pub readonly comment: Comment?,
+  end_column: Int,
+} where at <= all.size
 
 // A comment is a line that starts with #, or the rest of a line after a # that stands alone. Any
 // other # is kept, so that "boat Tern #2" isn't taken for "boat Tern".
 pub fn Words.new(line: Str) -> Words {
-  var all = List<Word>(), rest = line, column = 1, end_column = 1
+  var all = List<Word>(), comment: Comment? = none, rest = line, column = 1, end_column = 1
   loop {
     (gap, from_word) = unicode.split_prefix_where(rest, c => c.is_space())
     (text, after) = unicode.split_prefix_where(from_word, c => not c.is_space())
     if text.is_empty() { break }
     column += gap.char_count()
     if text == "#" or (all.is_empty() and text.starts_with("#")) {
-      (comment, from_seam) = unicode.split_prefix_where(from_word, c => not is_seam(c))
-      column += comment.char_count()
+      (skipped, from_seam) = unicode.split_prefix_where(from_word, c => not is_seam(c))
+      comment = Comment { text: skipped.trim_prefix("#"), column }
+      column += skipped.char_count()
       rest = from_seam
     } else {
       all.push(Word { text, lower: text.lower_ascii(), column })
@@ -32,7 +40,7 @@ pub fn Words.new(line: Str) -> Words {
     }
   }
 
-  Words { all, end_column }
+  Words { all, comment, end_column }
 }
 
 // A byte-order mark, an end-of-file mark, a separator or a NUL shows where a file was joined to
