@@ -17,6 +17,7 @@ expect sorted_out(["A 0-50.001m", "A 50-90m"]) == "| 1>2 2>1"
 expect sorted_out(["A 0-50m", "A 0-50m", "A 0-50m"]) == "| 1>2 2>1 3>1"
 expect sorted_out(["Ø1 0-50m", "ø1 10-20m"]) == "| 1>2 2>1"
 expect sorted_out(["A1 0-50m", "A1: 0-50m", "A1, 0-50m", "A-1 0-50m"]) == "| 1>2 2>1 3>1 4>1"
+expect sorted_out(["A1 0-50m", "A01 0-50m"]) == "| 1>2 2>1"
 expect sorted_out(["A 0-50m", "A 40-100m", "A 90-120m", "A 120-130m"]) == "4 | 1>2 2>1 3>2"
 
 test "a long span is found past the short ones inside it" {
