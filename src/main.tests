@@ -80,6 +80,7 @@ table Spelling | text: Str | means: Str {
   plain        | "A1"      | "a1"
   with_colon   | "a1:"     | "a1"
   with_dash    | "A-1,"    | "a1"
+  padded       | "A01"     | "a1"
   other        | "A11"     | "a11"
   dotted       | "A1.1"    | "a1.1"
 }
@@ -158,12 +159,13 @@ fn places_in(report: Str, title: Str) -> List<Text> {
   section(report, title).map(line => line.split(':').list()[..2].join(":"))
 }
 
-// Each row's name, without the punctuation that Spelling and BoatLine add, and its weight in kg.
+// Each row's name, without what Spelling and BoatLine add to it, and its weight in kg.
 fn weights_in(report: Str, title: Str) -> Map<Text, Text> {
   var weights = Map<Text, Text>()
   for row in section(report, title) {
     cells = row.words().list()
-    name = cells[0].lower_ascii().replace(":", "").replace(",", "").replace("-", "")
+    name =
+      cells[0].lower_ascii().replace(":", "").replace(",", "").replace("-", "").replace("0", "")
     if name == "rope" or name == "boat" { continue }
     expect not weights.has(name)
     weights[name] = cells[cells.size - 3].replace(",", "")

@@ -27,6 +27,46 @@ test "other letters or digits, or other gaps between them, do" {
   expect Name(first).key != Name(second).key
 }
 
+type Number = Int where 0 <= it <= 120
+type Width = Int where 1 <= it <= 4
+
+table Digits | zero: Int {
+  ascii      | 0x30
+  arabic     | 0x660
+  bengali    | 0x9e6
+  full_width | 0xff10
+}
+
+data Style { width: Width, digits: Digits, has_dash: Bool }
+
+fn Style.write(self, number: Number) -> Text {
+  var text = ""
+  for digit in number.zero_pad(@width).bytes {
+    text.push_char(Char.of(u32(@digits.zero + Int(digit) - 0x30)) else panic("not a digit"))
+  }
+
+  text
+}
+
+// A rope of site A has a row, and may have a place in it.
+fn Style.key(self, row: Number, place: Number?) -> Text {
+  dash = if @has_dash { "-" } else { "" }
+  Name("A{dash}{@write(row)}{place.map(number => ".{@write(number)}") else ""}").key
+}
+
+test "a name's numbers count by their value, however they're written" (
+  first: Style,
+  second: Style,
+  row: Number,
+  place: Number?,
+) {
+  key = first.key(row, place)
+  for other in 0..=120 {
+    expect (second.key(other, place) == key) == (other == row)
+    expect (second.key(row, other) == key) == (place == other)
+  }
+}
+
 test "no mark beside a rope's name makes another rope" {
   for code in 0..0x2_0000 {
     c = Char.of(u32(code)) else continue
