@@ -9,8 +9,8 @@
 - **Are there other percentages?** The spec says "such as". Only `loss` and `spoiled` are known, and
   any other word is refused, so that a mistyped `loss` can't skip its check.
 - **Which spellings are one rope?** There's no list of the farm's ropes to check a name against. So
-  `A1'` is taken for `A1`, while `A01`, or `A1` with a Cyrillic A, is another rope, and an overlap
-  with it isn't seen. Boats' names are matched in the same way.
+  `A1'` is taken for `A1`, while `A1` with a Cyrillic A is another rope, and an overlap with it
+  isn't seen. Boats' names are matched in the same way.
 - **Should every refused line put the boat in doubt?** For now, one that starts with `rope` and
   doesn't have `boat` in it leaves the boat as it was, so that one slip doesn't hold out a whole
   tally. So after `rope A1 0-5m wet 4kg Skua`, which is refused, entries don't go to Skua.
@@ -53,6 +53,7 @@
   A page break (FF) ends one too, unless it's beside another line end.
 - In a name, punctuation counts as a space, and a space only counts between two letters or two
   digits. So `Sea-Otter` is `Sea Otter`, but `1-12` isn't `11-2`. Full-width letters are plain ones.
+- A number in a name counts by its value, in any script's digits. So `A1.05` is `A1.5`.
 - A name needs a letter or a digit, and a rope's can't have a symbol, such as `+` or `=`.
 - Rows are in order of name, with A2 before A10.
 - A rope or a boat with no counted entry has no row, and with none at all there are no tables.

@@ -31,7 +31,7 @@ name, the span that was cut in metres, and then these in any order. It needs at 
 | `spoiled 4% of drained` | The share spoiled by other growth, `of wet` or `of drained` |
 
 Numbers have up to three decimals after a point, and no commas. Case doesn't matter, even in names,
-and nor does the punctuation around a name: `A1`, `a1:` and `A-1` are one rope.
+and nor do the punctuation around a name or leading zeros: `A1`, `a1:` and `A-01` are one rope.
 
 With both weights, a stated loss has to be within `--tolerance` percentage points of the true one.
 That's 0.5 by default, which lets a crew round to a whole percent. With one weight and a loss, the

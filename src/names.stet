@@ -8,7 +8,7 @@ pub data Name { text: Text, key: Text }
 pub fn Name.new(text: Str) -> Name {
   // Most names are plain, and this is much quicker.
   is_plain = text.bytes.all(byte => byte.is_letter() or byte.is_digit())
-  Name { text, key: if is_plain { text.lower_ascii() } else { key_of(text) } }
+  Name { text, key: if is_plain { with_plain_numbers(text.lower_ascii()) } else { key_of(text) } }
 }
 
 // Punctuation counts as a space, and a space only counts between two letters or two digits. So
@@ -28,7 +28,26 @@ fn key_of(text: Str) -> Text {
     previous = chars.last()
   }
 
-  key
+  with_plain_numbers(key)
+}
+
+// Writes each number in ASCII digits with no padding, so that "A01" is "A1".
+fn with_plain_numbers(text: Str) -> Text {
+  var plain = "", in_number = false, is_zero_so_far = false
+  for c in text.chars {
+    digit = unicode.digit_value(c)
+    if digit is some(value) {
+      if is_zero_so_far { _ = plain.pop() }
+      plain.add_int(value)
+    } else {
+      plain.push_char(c)
+    }
+
+    is_zero_so_far = digit == 0 and (is_zero_so_far or not in_number)
+    in_number = digit is not none
+  }
+
+  plain
 }
 
 // "2" and "(2)" are numbers, but "06:30" and "3 crew" aren't.

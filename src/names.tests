@@ -1,7 +1,8 @@
-test "case, punctuation and the form of a character don't make another name" {
+test "case, punctuation, padding and the form of a character don't make another name" {
   (first, second) = each(
     ("A1", "a1"),
     ("A1", "A-1"),
+    ("A1", "A01"),
     ("A1", "A1‾"),
     ("A1", "Ａ１"),
     ("Å1", "A\u{30a}1"),
@@ -15,7 +16,9 @@ test "case, punctuation and the form of a character don't make another name" {
 
 test "other letters or digits, or other gaps between them, do" {
   (first, second) = each(
-    ("A1", "A01"),
+    ("A1", "A10"),
+    ("A11", "A101"),
+    ("A", "A0"),
     ("A1", "Å1"),
     ("A11", "A1.1"),
     ("1-12", "11-2"),
