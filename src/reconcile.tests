@@ -76,6 +76,14 @@ test "figures that can't be right are refused with a reason" {
   expect reason_for(fields) == reason
 }
 
+// The true loss is 20.5004%.
+expect reason_for("wet 1239kg drained 985kg loss 20% of wet")
+  == "the loss is given as 20% of wet, but the weights make it just over 20.5%"
+
+// A loss of 100% of wet is always refused, so it's no use as a suggestion.
+expect reason_for("wet 400kg drained 1kg loss 100% of drained")
+  == "the loss is given as 100% of drained, but the weights make it 39900%"
+
 test "any figures are accepted or explained" (figures: Figures, tolerance: Tolerance) {
   _ = reconcile(figures, tolerance) catch e {
     expect not e.reason(tolerance).is_empty()
