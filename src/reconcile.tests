@@ -84,6 +84,46 @@ expect reason_for("wet 1239kg drained 985kg loss 20% of wet")
 expect reason_for("wet 400kg drained 1kg loss 100% of drained")
   == "the loss is given as 100% of drained, but the weights make it 39900%"
 
+type Load = Int where 1 <= it <= 3000
+type Nudge = Int where -1 <= it <= 1
+
+// The stated loss is at the edge of the tolerance, where rounding matters.
+test "a reason shows a loss that's outside the tolerance" (
+  drained: Load,
+  lost: Load,
+  nudge: Nudge,
+) {
+  tolerance: Tolerance = each(0, 0.5)
+  wet = drained + lost
+  (basis, base) = each(("wet", wet), ("drained", drained))
+  stated = 100_000 * lost / base + nudge + each(-1, 1) * tolerance.units
+  if stated < 0 { return }
+  fields = "wet {wet}kg drained {drained}kg loss {Percent.units(stated)}% of {basis}"
+  _ = crop_of(fields, tolerance) catch Mismatch(mismatch) {
+    if mismatch is :lost_everything { return }
+    (_, some(rest)) = mismatch.reason(tolerance).cut_text("make it ") else panic("no figure")
+    (wording, figure) = " {rest.cut('%').0}".cut_last(' ')
+    shown = units.read_number<Percent>(figure else panic("no figure")).units
+    match wording.trim() {
+      "just over" => expect shown == stated + tolerance.units and 100_000 * lost > shown * base
+      "just under" => expect shown == stated - tolerance.units and 100_000 * lost < shown * base
+      else => expect (shown - stated).abs() > tolerance.units
+    }
+
+    expect 2 * (100_000 * lost - shown * base).abs() <= base
+    return
+  }
+}
+
+test "the other weight is suggested exactly when that mends the entry" (drained: Load, lost: Load) {
+  (basis, other, base) = each(("wet", "drained", drained), ("drained", "wet", drained + lost))
+  percent = 100 * lost / base + each(0, 1)
+  fields = "wet {drained + lost}kg drained {drained}kg loss {percent}% of"
+  reason = reason_for("{fields} {basis}")
+  if not reason.starts_with("the loss is given") { return }
+  expect reason.ends_with("meant?") == (reason_for("{fields} {other}") == "accepted")
+}
+
 test "any figures are accepted or explained" (figures: Figures, tolerance: Tolerance) {
   _ = reconcile(figures, tolerance) catch e {
     expect not e.reason(tolerance).is_empty()
