@@ -238,15 +238,23 @@ pub fn Mismatch.reason(self, tolerance: Tolerance) -> Text {
 }
 
 fn explain_disagreement(wet: Weight, drained: Weight, loss: Share, tolerance: Tolerance) -> Text {
-  base = base_of(wet, drained, loss.of)
-  actual = match Percent(100).mul_div((wet - drained).units, base.units, :half_up) {
-    some(percent) => "{units.short(percent)}%"
-    none => "an enormous share"
-  }
-
   stated = "{units.short(loss.percent)}% of {loss.of.name}"
+  actual = true_loss(wet, drained, loss, tolerance)
   reason = "the loss is given as {stated}, but the weights make it {actual}"
   other: Basis = if loss.of is :wet { :drained } else { :wet }
-  if not agrees(wet, drained, Share { ..loss, of: other }, tolerance) { return reason }
+  mended = Figures { wet, drained, loss: Share { ..loss, of: other } }
+  _ = weigh(mended, tolerance) catch _ { return reason }
   "{reason}; was \"of {other.name}\" meant?"
+}
+
+// Rounding can bring a loss that's outside the tolerance to its very edge, where it would seem to
+// agree with the stated one.
+fn true_loss(wet: Weight, drained: Weight, stated: Share, tolerance: Tolerance) -> Text {
+  base = base_of(wet, drained, stated.of).units
+  lost = (wet - drained).units
+  rounded = Percent(100).mul_div(lost, base, :half_up) else return "an enormous share"
+  figure = "{units.short(rounded)}%"
+  if (rounded.units - stated.percent.units).abs() > tolerance.units { return figure }
+  was_rounded_down = i128(lost) * whole > i128(base) * rounded.units
+  if was_rounded_down { "just over {figure}" } else { "just under {figure}" }
 }
