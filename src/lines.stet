@@ -35,6 +35,11 @@ pub fn read(line: Words, tolerance: Tolerance) -> Line {
     every word in line.all { not word.lower.contains("boat") }
   }
 
+  // No other refused line holds out the entries below it.
+  claim if result is :maybe_boat(_) {
+    line.all[0].lower != "rope" or line.all.any(word => word.lower.contains("boat"))
+  }
+
   // An entry's line is accepted if it can be read and its figures are sound, and only then. It
   // keeps the rope, the span and the weights that were found.
   claim if line.all.first()?.lower == "rope"
@@ -49,6 +54,13 @@ pub fn read(line: Words, tolerance: Tolerance) -> Line {
       and cut.rope == Name(written.rope)
       and cut.span == written.span
       and cut.crop == reconcile.reconcile(written.figures, tolerance)
+  }
+
+  // The entry is all of the line after "rope", and has no character that can't be read.
+  claim if result is :cut(cut) {
+    line.check_readable() succeeds
+      and notation.is_entry(line.all, 1)
+      and cut.rope.text == line.all[1].text
   }
 
   first = line.all.first() else return :blank

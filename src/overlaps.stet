@@ -35,6 +35,11 @@ pub fn separate(take entries: List<Entry>) -> Harvest {
     (old entries).has(held.other) and share_rope(held.entry, held.other)
   }
 
+  // It's never the entry itself. An exact copy will do, as when a file is named twice.
+  claim every held in result.held_out {
+    held.other != held.entry or (old entries).count(entry => entry == held.entry) > 1
+  }
+
   entries.sort_by(entry => (entry.rope.key[..], entry.span.start))
   partners = find_partners(entries)
   var counted = List<Entry>(), held_out = List<Overlap>()

@@ -35,7 +35,8 @@ pub fn Totals.on(self, basis: Basis) -> Total {
 }
 
 pub fn breakdown(entries: [Entry], grouping: Grouping) -> Breakdown {
-  // Each entry is in exactly one row, which is the total of the entries with its name.
+  // Each entry is in exactly one row, which is the total of the entries with its name, and spells
+  // that name as the first of them does.
   claim if succeeds { are_rows_of(result.rows, entries, grouping) }
 
   // The last line is the total of every entry, and each column of the rows adds up to it.
@@ -161,7 +162,9 @@ spec fn are_rows_of(rows: [Row], entries: [Entry], grouping: Grouping) -> Bool {
 
 spec fn is_row_of(row: Row, entries: [Entry], grouping: Grouping) -> Bool {
   members = entries.filter(entry => key_in(entry, grouping) == row.name.key)
-  members.size > 0 and are_totals(row.totals, members)
+  members.size > 0
+    and row.name == (if grouping is :rope { members[0].rope } else { members[0].boat })
+    and are_totals(row.totals, members)
 }
 
 spec fn key_in(entry: Entry, grouping: Grouping) -> Text {
