@@ -8,9 +8,22 @@
   cut of the same span has to go in a run of its own.
 - **Are there other percentages?** The spec says "such as". Only `loss` and `spoiled` are known, and
   any other word is refused, so that a mistyped `loss` can't skip its check.
-- **Which spellings are one rope?** There's no list of the farm's ropes to check a name against. So
-  `A1'` is taken for `A1`, while `A1` with a Cyrillic A is another rope, and an overlap with it
-  isn't seen. Boats' names are matched in the same way.
+- **Should the farm list its ropes and boats?** With no list to check a name against, a span counts
+  twice, with no flag, if its rope is written both as `NW1` and `N-W1`, as `A1` and `A1/A2`, with a
+  Latin and a Cyrillic A, or in Turkish as `IŞIK` and `Işık`. `Ann's` and `Anns` are two boats. The
+  other way round, `A1'` is taken for `A1`, and `A1²` for `A12`.
+- **Should `1.200kg` be refused?** It's read as 1.2 kg, but some crews would mean 1,200 kg, and with
+  one weight nothing shows the slip. Refusing it would mean allowing only two decimals.
+- **Should a refused entry hold out the ones that it overlaps?** For now it doesn't. The other entry
+  counts, and the overlap is only flagged once the refused one is mended.
+- **Should a comment have to keep clear of boats?** Two cases give a harvest to the wrong boat with
+  no warning. `boat Tern # B` and `boat Tern # 2 (Ann)` name Tern. And if `cat` joins a tally that
+  ends in a comment with no line end, the next one's first line becomes comment, as in
+  `# tornboat Skua`, so name each tally as a file of its own. Catching these would refuse notes such
+  as `# 3 crew` and `# lifeboat drill`.
+- **Should a boat's name be held to a stricter form?** An entry that has lost both its line end and
+  its `rope`, and has no well-written figure, is taken for a name, as in `boat Skua A2 0-50 400kgs`.
+  So is `Ternboat Skua`, which `cat` can make. A list of boats would catch both.
 - **Should every refused line put the boat in doubt?** For now, one that starts with `rope` and
   doesn't have `boat` in it leaves the boat as it was, so that one slip doesn't hold out a whole
   tally. So after `rope A1 0-5m wet 4kg Skua`, which is refused, entries don't go to Skua.
@@ -32,6 +45,8 @@
 - Spoilage of a weight that's neither given nor can be worked out is refused. Spoilage of one weight
   isn't carried over to the other.
 - Worked-out weights and spoilage are rounded to the nearest gram for each entry, with halves up.
+- A refusal gives the true loss to three decimals, with "just over" or "just under" if that figure
+  would seem to be within the tolerance.
 - A field may be given once in an entry, and a unit may have a space before it.
 - A span has to end after it starts. Spans that only touch don't overlap.
 - A refused entry isn't checked for overlaps, and is listed with only its first fault.
@@ -44,8 +59,6 @@
   can only be its first or last word. `Tern 2` and `N-45-T` are names, but `Tern 2T` isn't.
 - A comment is a line that starts with `#`, or what follows a `#` that stands alone. So `Tern #2` is
   a name. A `boat` line whose comment is just a number, as in `boat Tern # 2`, is refused.
-- Name each tally as a file of its own: if `cat` joins one that ends in a comment with no line end,
-  the next one's first line becomes a part of that comment.
 - Tallies are UTF-8. Outside a comment, a line with other bytes or an invisible character is
   refused. Even in a comment, so is a sign that a file was joined or damaged: a NUL, Ctrl-Z, U+001C
   to U+001E, or a byte-order mark that doesn't start the line.

@@ -49,8 +49,9 @@ out" and "Spoiled" are parts of the weight beside them, and haven't been subtrac
 
 ## What's proved, and what's tested
 
-The proofs start once a file has been split into lines and words, and end at the figures for the
-tables. They're about runs that finish, so they don't rule out a crash or running out of memory.
+The proofs start once a file has been split into lines and words and its comments are dropped, and
+end at the figures for the tables. They're about runs that finish, so they don't rule out a crash or
+running out of memory.
 
 Proved, for every input:
 - **Percentages.** On an accepted entry, every `%` belongs to a `loss` or a `spoiled` that ends in
@@ -66,16 +67,17 @@ Proved, for every input:
   a rope's name may have is only tested.
 - **Nothing goes missing.** Each line that has words is a `boat` line, or else is exactly one entry
   or one refusal, with its file and line. No well-written span, weight or percentage is taken for a
-  part of a boat's name. Catching a badly written one there is only tested.
-- **Boats.** An entry goes to the nearest `boat` line above it in its own file. It's refused if
-  there's none, or if a line between them was refused and either doesn't start with `rope` or has
-  `boat` in it. That a good `boat` line is accepted is only tested.
+  part of a boat's name. A badly written one can be, as NOTES.md shows.
+- **Boats.** An entry goes to the nearest `boat` line above it in its own file. It's refused for
+  want of a boat just when there's none, or a line between them was refused and either doesn't start
+  with `rope` or has `boat` in it. That a good `boat` line is accepted is only tested.
 - **Overlaps.** No two counted entries share any rope. Each accepted entry is either counted or held
   out. It's held out exactly when it overlaps another accepted entry, and is paired with one that
-  covers some of the same rope.
-- **Totals.** Each counted entry is in exactly one rope's row and one boat's row. Every column of a
-  wet row is the sum of its entries' wet figures alone, and likewise for drained. The rows add up to
-  the last line, and there's a table unless that line is too large to hold.
+  it overlaps, never with itself.
+- **Totals.** Each counted entry is in exactly one rope's row and one boat's row, under the name
+  that one of the row's entries gave. Every column of a wet row is the sum of its entries' wet
+  figures alone, and likewise for drained. The rows add up to the last line, and there's a table
+  unless that line is too large to hold.
 
 The last two take two names for the same rope or boat if they have the same key. Which spellings
 share a key is only tested, and NOTES.md says where that can go wrong.
