@@ -73,6 +73,120 @@ test "a reader that goes away ends the tool with 141" with scenarios {
   })
 }
 
+// Each tally is a file's name and its text.
+fn expect_report(tallies: [(Str, Str)], exit_code: Int, report: Str) {
+  with_tool(() => {
+    for (name, text) in tallies { scenarios.write_file(name, "{text}\n") }
+    run = run_command(tallies.map(((name, _)) => "{name}").join(" "))
+    expect run.stdout == report
+    expect run.exit_code == exit_code
+  })
+}
+
+test "a weight whose point may mark thousands is refused" with scenarios {
+  tern_tally = """
+    boat Tern
+    rope A1 0-100m wet 1.200kg
+    rope A2 0-100m wet 950kg
+    """
+
+  report = """
+    Entries: 1 counted, 1 refused, 0 overlapping
+    Tolerance for losses, in percentage points: 0.5
+
+    Refused, and not in the totals
+    tern.tally:2:20: can't read "1.200kg": the point may mark thousands; leave it out, or use at most two decimals
+
+    Wet weight by rope
+    Rope       Entries  Length m   Wet kg  Worked out kg  Spoiled kg
+    A2          1 of 1   100.000  950.000          0.000       0.000
+    All ropes   1 of 1   100.000  950.000          0.000       0.000
+
+    Drained weight by rope
+    Rope       Entries  Length m  Drained kg  Worked out kg  Spoiled kg
+    A2          0 of 1         -           -              -           -
+    All ropes   0 of 1         -           -              -           -
+
+    Wet weight by boat
+    Boat       Entries  Length m   Wet kg  Worked out kg  Spoiled kg
+    Tern        1 of 1   100.000  950.000          0.000       0.000
+    All boats   1 of 1   100.000  950.000          0.000       0.000
+
+    Drained weight by boat
+    Boat       Entries  Length m  Drained kg  Worked out kg  Spoiled kg
+    Tern        0 of 1         -           -              -           -
+    All boats   0 of 1         -           -              -           -
+
+    """
+
+  expect_report([("tern.tally", tern_tally)], 1, report)
+}
+
+test "so is either end of a span, and a weight with a space before its unit" with scenarios {
+  tern_tally = """
+    boat Tern
+    rope A1 0-1.200m wet 9t
+    rope A2 1.100-1200m wet 800kg
+    rope A3 0-900m wet 14t drained 12.500 kg
+    """
+
+  report = """
+    Entries: 0 counted, 3 refused, 0 overlapping
+    Tolerance for losses, in percentage points: 0.5
+
+    Refused, and not in the totals
+    tern.tally:2:9: can't read "0-1.200m": the point may mark thousands; leave it out, or use at most two decimals
+    tern.tally:3:9: can't read "1.100-1200m": the point may mark thousands; leave it out, or use at most two decimals
+    tern.tally:4:32: can't read "12.500": the point may mark thousands; leave it out, or use at most two decimals
+
+    """
+
+  expect_report([("tern.tally", tern_tally)], 1, report)
+}
+
+test "any other point marks decimals" with scenarios {
+  tern_tally = """
+    boat Tern
+    rope A1 0-100m wet 1.200t loss 15.125% of wet
+    rope A1 100-100.125m wet 0.750kg
+    rope A2 0-0.250m wet 1.25kg
+    rope A2 12.5-50m wet 340.125kg
+    rope A3 0-100m wet 1200.000kg
+    """
+
+  report = """
+    Entries: 5 counted, 0 refused, 0 overlapping
+    Tolerance for losses, in percentage points: 0.5
+
+    Wet weight by rope
+    Rope       Entries  Length m     Wet kg  Worked out kg  Spoiled kg
+    A1          2 of 2   100.125  1,200.750          0.000       0.000
+    A2          2 of 2    37.750    341.375          0.000       0.000
+    A3          1 of 1   100.000  1,200.000          0.000       0.000
+    All ropes   5 of 5   237.875  2,742.125          0.000       0.000
+
+    Drained weight by rope
+    Rope       Entries  Length m  Drained kg  Worked out kg  Spoiled kg
+    A1          1 of 2   100.000   1,018.500      1,018.500       0.000
+    A2          0 of 2         -           -              -           -
+    A3          0 of 1         -           -              -           -
+    All ropes   1 of 5   100.000   1,018.500      1,018.500       0.000
+
+    Wet weight by boat
+    Boat       Entries  Length m     Wet kg  Worked out kg  Spoiled kg
+    Tern        5 of 5   237.875  2,742.125          0.000       0.000
+    All boats   5 of 5   237.875  2,742.125          0.000       0.000
+
+    Drained weight by boat
+    Boat       Entries  Length m  Drained kg  Worked out kg  Spoiled kg
+    Tern        1 of 5   100.000   1,018.500      1,018.500       0.000
+    All boats   1 of 5   100.000   1,018.500      1,018.500       0.000
+
+    """
+
+  expect_report([("tern.tally", tern_tally)], 0, report)
+}
+
 // The rest of this file compares whole runs with a plain model, on tallies of several files that
 // have damaged lines and names in several spellings. The model calls none of the program's code.
 
