@@ -59,6 +59,22 @@ spec fn span_at(all: [Word], at: Int) -> (Int, Int)? {
   if start < end { (start, end) } else { none }
 }
 
+// Whether a number looks like 1.200 or 12.500, which some crews write for 1,200 and 12,500.
+spec fn is_ambiguous(number: [u8]) -> Bool {
+  number is ['1'..='9', '.', '0'..='9', '0'..='9', '0'..='9']
+    | ['1'..='9', '0'..='9', '.', '0'..='9', '0'..='9', '0'..='9']
+}
+
+spec fn is_ambiguous_weight(all: [Word], at: Int) -> Bool {
+  has_unit(all, at, "kg") and is_ambiguous(without(all[at].lower, "kg"))
+}
+
+spec fn is_ambiguous_span(all: [Word], at: Int) -> Bool {
+  if not has_unit(all, at, "m") { return false }
+  (first, second) = without(all[at].lower, "m").cut('-')
+  is_ambiguous(without(first, "m")) or (second is some(end) and is_ambiguous(end))
+}
+
 // The "wet" in "of wet" doesn't name a field.
 spec fn names_field(all: [Word], at: Int, field: Field) -> Bool {
   match field {

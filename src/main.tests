@@ -31,6 +31,7 @@ test "the user sets the tolerance" with scenarios {
     expect (lenient.exit_code, lenient.stderr) == (0, "")
     expect lenient.stdout.starts_with("Entries: 1 counted, 0 refused, 0 overlapping\n")
 
+    expect run_command("--tolerance 1.000", input: input) == lenient
     expect run_command("-t -1").exit_code == 2
   })
 }
@@ -214,6 +215,8 @@ table Filler | text: Str                      | is_refused: Bool {
   comment    | "# boat Skua"                  | false
   vague      | "rope A1 0-9m wet 4kg loss 5%" | true
   cut_short  | "rope A1"                      | true
+  thousands  | "rope A1 0-9m wet 1.200kg"     | true
+  far_end    | "rope A1 0-1.200m wet 4kg"     | true
 }
 
 type Start = Int where 0 <= it <= 7

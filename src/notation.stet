@@ -110,6 +110,12 @@ pub fn read_entry(edit line: Words) -> WrittenEntry {
       and span_at(line.all, old line.at + 1) == (result.span.start.units, result.span.end.units)
   }
 
+  // Neither the span nor any number of kilograms on the line has a point that may mark thousands.
+  claim if succeeds { not is_ambiguous_span(line.all, old line.at + 1) }
+  claim if succeeds {
+    every i in old line.at + 1..line.all.size { not is_ambiguous_weight(line.all, i) }
+  }
+
   // Every percentage on the line says which weight it's a share of, and is in its own field.
   claim if succeeds {
     every i in old line.at..line.all.size {

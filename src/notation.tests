@@ -28,6 +28,7 @@ test "a span or a weight isn't taken for a part of a boat's name" {
     ("boat rope A2 0-50m wet 400kg", 14),
     ("boat Tern A2 0-50 M", 14),
     ("boat Tern 1.2t", 11),
+    ("boat Tern 1.200kg", 11),
     ("boat Tern (400 kg)", 11),
     ("boat Tern wet 400", 15),
     ("boat Tern Drained: 340lb", 20),
@@ -97,4 +98,50 @@ test "each mistake has its column and its reason" {
   )
 
   expect mistake_in(text) == expected
+}
+
+// Each of these has an N where a number of kilograms or metres goes.
+const places_for_a_number: List<Text> = [
+  "rope A1 0-5m wet Nkg",
+  "rope A1 0-5m wet 9999t drained N KG",
+  "rope A1 0-Nm wet 4kg",
+  "rope A1 0-N m wet 4kg",
+  "rope A1 N-9999999m wet 4kg",
+  "rope A1 NM-9999999m wet 4kg",
+]
+
+type Thousands = Int where 1 <= it <= 99
+type BelowThousand = Int where 0 <= it <= 999
+
+test "a point that marks thousands is refused just where a comma is" (
+  thousands: Thousands,
+  rest: BelowThousand,
+) {
+  with_comma = (1000 * thousands + rest).with_commas()
+  with_point = with_comma.replace(",", ".")
+  for line in places_for_a_number {
+    quoted = mistake_in(line.replace("N", with_comma)).cut_last(':').0.replace(",", ".")
+    expect mistake_in(line.replace("N", with_point))
+      == "{quoted}: the point may mark thousands; leave it out, or use at most two decimals"
+  }
+}
+
+test "a number of any other shape is read" {
+  whole = each("0", "00", "01", "012", "1", "99", "100", "1200")
+  decimals = each(".2", ".25", ".250", ".2500")
+  if decimals == ".250" and whole is "1" | "99" { return }
+  for line in places_for_a_number {
+    expect mistake_in(line.replace("N", "{whole}{decimals}")) == "accepted"
+  }
+}
+
+test "tonnes and percentages may always have three decimals" {
+  read =
+    entry("rope A1 0-5m wet 12.500t drained 1.200 t loss 90.400% of wet spoiled 1.125 % of wet")
+  expect read.figures == Figures {
+    wet: 12_500,
+    drained: 1200,
+    loss: Share { percent: 90.4, of: :wet },
+    spoiled: Share { percent: 1.125, of: :wet },
+  }
 }
