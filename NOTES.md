@@ -12,8 +12,6 @@
   twice, with no flag, if its rope is written both as `NW1` and `N-W1`, as `A1` and `A1/A2`, with a
   Latin and a Cyrillic A, or in Turkish as `IŞIK` and `Işık`. `Ann's` and `Anns` are two boats. The
   other way round, `A1'` is taken for `A1`, and `A1²` for `A12`.
-- **Should `1.200kg` be refused?** It's read as 1.2 kg, but some crews would mean 1,200 kg, and with
-  one weight nothing shows the slip. Refusing it would mean allowing only two decimals.
 - **Should a refused entry hold out the ones that it overlaps?** For now it doesn't. The other entry
   counts, and the overlap is only flagged once the refused one is mended.
 - **Should a comment have to keep clear of boats?** Two cases give a harvest to the wrong boat with
@@ -36,6 +34,8 @@
 4. No stretch of rope counts twice, and every entry that overlaps another is flagged.
 5. Nothing goes missing: each entry is in the totals, or is listed with its place and the reason.
 6. A harvest is never credited to the wrong boat.
+7. No weight or span counts if its point might mark thousands. That's a weight in `kg`, or either
+   end of a span, written as one or two digits, the first not 0, a point and exactly three digits.
 
 ## Other rules
 - A weight of 0 is refused, since it more likely means "not weighed".

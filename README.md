@@ -30,7 +30,11 @@ name, the span that was cut in metres, and then these in any order. It needs at 
 | `loss 15% of wet` | Wet minus drained, as a share `of wet` or `of drained` |
 | `spoiled 4% of drained` | The share spoiled by other growth, `of wet` or `of drained` |
 
-Numbers have up to three decimals after a point, and no commas. Case doesn't matter, even in names,
+Numbers have up to three decimals after a point, and no commas. Some crews mark thousands with a
+point, so kilograms or metres that look like `1.200` or `12.500` are refused: write `1200kg` or
+`1.2kg`. `0.750kg`, `340.125kg` and `1.200t` are read as decimals.
+
+Case doesn't matter, even in names,
 and nor do the punctuation around a name or leading zeros: `A1`, `a1:` and `A-01` are one rope.
 
 With both weights, a stated loss has to be within `--tolerance` percentage points of the true one.
@@ -58,6 +62,8 @@ Proved, for every input:
   `of wet` or `of drained`, and is kept in that field as a share of that weight.
 - **Weights and spans.** Each is kept as it was written, in its own field, and a field that wasn't
   written is empty. Turning digits into a number is left to Stet's library.
+- **Thousands.** No accepted entry has kilograms, or an end of its span, written like `1.200` or
+  `12.500`.
 - **Losses.** An entry is refused if its two weights and its loss disagree by more than the
   tolerance, and only then are they found to disagree. A worked-out weight is the nearest gram to
   the one that makes the loss true. Spoilage is taken from the weight that it names, and an entry is

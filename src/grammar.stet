@@ -75,6 +75,15 @@ spec fn is_ambiguous_span(all: [Word], at: Int) -> Bool {
   is_ambiguous(without(first, "m")) or (second is some(end) and is_ambiguous(end))
 }
 
+// Whether an entry may have what's at `at` as a weight.
+spec fn is_weight(all: [Word], at: Int) -> Bool {
+  grams_at(all, at) is not none and not is_ambiguous_weight(all, at)
+}
+
+spec fn is_span(all: [Word], at: Int) -> Bool {
+  span_at(all, at) is not none and not is_ambiguous_span(all, at)
+}
+
 // The "wet" in "of wet" doesn't name a field.
 spec fn names_field(all: [Word], at: Int, field: Field) -> Bool {
   match field {
@@ -116,7 +125,7 @@ spec fn after_figure(all: [Word], at: Int, field: Field) -> Int? {
   claim if result is some(end) { at < end <= all.size }
 
   if field is :wet | :drained {
-    if grams_at(all, at) is none { return none }
+    if not is_weight(all, at) { return none }
     return after_unit(all, at, weight_unit(all, at))
   }
 
@@ -158,11 +167,11 @@ spec fn is_rope_name(word: Word) -> Bool {
 pub spec fn is_entry(all: [Word], at: Int) -> Bool {
   all.get(at) is some(name)
     and is_rope_name(name)
-    and span_at(all, at + 1) is not none
+    and is_span(all, at + 1)
     and are_fields(all, after_unit(all, at + 1, "m"), [])
 }
 
-// Whether a span, a weight or a percentage is written at `at`.
+// Whether a span, a weight or a percentage is written at `at`, even an ambiguous one.
 pub spec fn has_figure(all: [Word], at: Int) -> Bool {
   span_at(all, at) is not none
     or grams_at(all, at) is not none

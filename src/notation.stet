@@ -154,6 +154,7 @@ pub fn read_entry(edit line: Words) -> WrittenEntry {
       columns.has(field) == seen.has(field) and columns.has(field) == is_given(figures, field)
     }
 
+    invariant every i in start + 1..line.at { not is_ambiguous_weight(all, i) }
     invariant every i in start..line.at {
       if all[i].lower.has('%') { is_kept_percent(all, i, figures) }
     }
@@ -208,7 +209,7 @@ fn read_rope(edit line: Words) -> Text {
 
 fn read_span(edit line: Words) -> Span {
   claim line.all == old line.all
-  claim succeeds == (span_at(line.all, old line.at) is not none)
+  claim succeeds == is_span(line.all, old line.at)
   claim if succeeds {
     span_at(line.all, old line.at) == (result.start.units, result.end.units)
       and line.at == after_unit(line.all, old line.at, "m")
@@ -218,14 +219,14 @@ fn read_span(edit line: Words) -> Span {
   word = line.demand(wanted)
   range = with_unit(edit line, word, "m") else fail word.unexpected(wanted)
   (first, some(second)) = range.cut('-') else fail word.unexpected(wanted)
-  start = number_in<Metres>(word, first.trim_suffix("m"))
-  end = number_in<Metres>(word, second)
+  start = measure_in<Metres>(word, first.trim_suffix("m"))
+  end = measure_in<Metres>(word, second)
   if end <= start { fail word.mistake("a span has to end after it starts") }
   Span { start, end }
 }
 
 fn read_weight(edit line: Words) -> Weight {
-  claim succeeds == (grams_at(line.all, old line.at) is not none)
+  claim succeeds == is_weight(line.all, old line.at)
   claim if succeeds {
     is_weight_at(line.all, old line.at, result)
       and line.at == after_unit(line.all, old line.at, weight_unit(line.all, old line.at))
@@ -234,7 +235,7 @@ fn read_weight(edit line: Words) -> Weight {
   wanted = "a weight such as 412.5kg or 1.2t"
   word = line.demand(wanted)
   weight = if with_unit(edit line, word, "kg") is some(kilograms) {
-    number_in<Kg>(word, kilograms)
+    measure_in<Kg>(word, kilograms)
   } else if with_unit(edit line, word, "t") is some(tonnes) {
     number_in<Kg>(word, tonnes).mul_div(1000, 1, :down) else fail bad_number(word, :too_large)
   } else {
@@ -284,6 +285,17 @@ fn with_unit(edit line: Words, word: Word, unit: Str) -> Text? {
 
 fn number_in<D: Decimal>(word: Word, digits: Str) -> D {
   units.read_number<D>(digits) catch e { fail bad_number(word, e) }
+}
+
+// Reads kilograms or metres. These run into the thousands, so 1.200 could as well be 1,200 as 1.2.
+fn measure_in<D: Decimal>(word: Word, digits: Str) -> D {
+  number = number_in<D>(word, digits)
+  (whole, fraction) = digits.cut('.')
+  if whole.size <= 2 and not whole.starts_with("0") and fraction?.size == 3 {
+    fail bad_number(word, :ambiguous)
+  }
+
+  number
 }
 
 fn bad_number(word: Word, error: units.NumberError) -> Mistake {

@@ -13,7 +13,7 @@ fn sorted_out(cuts: [Str]) -> Text {
 
 expect sorted_out([]) == "|"
 expect sorted_out(["A 50-90m", "B 0-90m", "A 0-50m"]) == "3 1 2 |"
-expect sorted_out(["A 0-50.001m", "A 50-90m"]) == "| 1>2 2>1"
+expect sorted_out(["A 0-150.001m", "A 150-190m"]) == "| 1>2 2>1"
 expect sorted_out(["A 0-50m", "A 0-50m", "A 0-50m"]) == "| 1>2 2>1 3>1"
 expect sorted_out(["Ø1 0-50m", "ø1 10-20m"]) == "| 1>2 2>1"
 expect sorted_out(["A1 0-50m", "A1: 0-50m", "A1, 0-50m", "A-1 0-50m"]) == "| 1>2 2>1 3>1 4>1"

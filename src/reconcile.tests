@@ -48,7 +48,7 @@ test "spoilage is a part of the weight that it names, and of no other" {
 test "figures that can't be right are refused with a reason" {
   (fields, reason) = each(
     ("loss 5% of wet", "the entry needs a wet weight, a drained weight or both"),
-    ("wet 80kg drained 80.001kg", "the drained weight is more than the wet weight"),
+    ("wet 180kg drained 180.001kg", "the drained weight is more than the wet weight"),
     ("drained 80kg loss 100% of wet", "a loss has to be less than 100% of wet"),
     ("wet 80kg spoiled 100.001% of wet", "no more than 100% can be spoiled"),
     (

@@ -11,6 +11,7 @@ pub table NumberError | advice: Str {
   malformed           | "write digits, with a point for any decimals and no commas"
   too_precise         | "it has more than three decimal places"
   too_large           | "it's too large"
+  ambiguous           | "the point may mark thousands; leave it out, or use at most two decimals"
 }
 
 // Reads a number such as 12 or 12.5, which is never negative. A comma is refused, since 1,250 means
