@@ -188,6 +188,72 @@ test "any other point marks decimals" with scenarios {
   expect_report([("tern.tally", tern_tally)], 0, report)
 }
 
+test "one span doesn't count twice as NW1 and N-W1" with scenarios {
+  tern_tally = """
+    boat Tern
+    rope NW1 0-100m wet 900kg
+    """
+
+  skua_tally = """
+    boat Skua
+    rope N-W1 0-100m wet 900kg
+    """
+
+  report = """
+    Entries: 0 counted, 0 refused, 2 overlapping
+    Tolerance for losses, in percentage points: 0.5
+
+    Overlapping, and not in the totals
+    tern.tally:2:1: rope NW1 0-100m (Tern) overlaps 0-100m (Skua) at skua.tally:2:1
+    skua.tally:2:1: rope N-W1 0-100m (Skua) overlaps 0-100m (Tern) at tern.tally:2:1
+
+    """
+
+  expect_report([("tern.tally", tern_tally), ("skua.tally", skua_tally)], 1, report)
+}
+
+test "punctuation in a rope's name only counts between digits" with scenarios {
+  tern_tally = """
+    boat Tern
+    rope NW1 0-50m wet 400kg
+    rope n.w.01 50-100m wet 450kg
+    rope 1-12 0-50m wet 300kg
+    rope 11-2 0-50m wet 310kg
+    """
+
+  report = """
+    Entries: 4 counted, 0 refused, 0 overlapping
+    Tolerance for losses, in percentage points: 0.5
+
+    Wet weight by rope
+    Rope       Entries  Length m     Wet kg  Worked out kg  Spoiled kg
+    NW1         2 of 2   100.000    850.000          0.000       0.000
+    1-12        1 of 1    50.000    300.000          0.000       0.000
+    11-2        1 of 1    50.000    310.000          0.000       0.000
+    All ropes   4 of 4   200.000  1,460.000          0.000       0.000
+
+    Drained weight by rope
+    Rope       Entries  Length m  Drained kg  Worked out kg  Spoiled kg
+    NW1         0 of 2         -           -              -           -
+    1-12        0 of 1         -           -              -           -
+    11-2        0 of 1         -           -              -           -
+    All ropes   0 of 4         -           -              -           -
+
+    Wet weight by boat
+    Boat       Entries  Length m     Wet kg  Worked out kg  Spoiled kg
+    Tern        4 of 4   200.000  1,460.000          0.000       0.000
+    All boats   4 of 4   200.000  1,460.000          0.000       0.000
+
+    Drained weight by boat
+    Boat       Entries  Length m  Drained kg  Worked out kg  Spoiled kg
+    Tern        0 of 4         -           -              -           -
+    All boats   0 of 4         -           -              -           -
+
+    """
+
+  expect_report([("tern.tally", tern_tally)], 0, report)
+}
+
 // The rest of this file compares whole runs with a plain model, on tallies of several files that
 // have damaged lines and names in several spellings. The model calls none of the program's code.
 
