@@ -264,6 +264,9 @@ table Spelling | text: Str | means: Str {
   padded       | "A01"     | "a1"
   other        | "A11"     | "a11"
   dotted       | "A1.1"    | "a1.1"
+  two_letters  | "NW1"     | "nw1"
+  parted       | "N-W1"    | "nw1"
+  all_parted   | "n:w-01"  | "nw1"
 }
 
 table BoatLine | text: Str                          | names: Str? {

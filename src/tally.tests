@@ -220,3 +220,86 @@ test "a stray word after an entry is refused, but isn't taken for a change of bo
   expect tally.reasons() == [`f1:2:24 expected wet, drained, loss or spoiled, but found "Skua"`]
   expect tally.credits() == ["f1:3:1 Tern B1"]
 }
+
+fn is_one_rope(first: Str, second: Str) -> Bool {
+  tally = read_files(["boat Tern\nrope {first} 0-5m wet 4kg\nrope {second} 0-5m wet 4kg"])
+  expect tally.reasons() == []
+  tally.entries[0].rope.key == tally.entries[1].rope.key
+}
+
+fn is_one_boat(first: Str, second: Str) -> Bool {
+  tally = read_files(["boat {first}\nrope A 0-5m wet 4kg\nboat {second}\nrope B 0-5m wet 4kg"])
+  expect tally.reasons() == []
+  tally.entries[0].boat.key == tally.entries[1].boat.key
+}
+
+// All of Unicode's punctuation but %, which no name may have.
+fn punctuation() -> List<Char> {
+  var marks = List<Char>()
+  for code in 0..0x2_0000 {
+    c = Char.of(u32(code)) else continue
+    if c != '%' and unicode.category(c).label.starts_with("P") { marks.push(c) }
+  }
+
+  marks
+}
+
+test "in a rope's name, every mark counts between digits, and none between letters" {
+  for mark in punctuation() {
+    expect (mark, is_one_rope("NW1", "N{mark}W1")) == (mark, true)
+    expect (mark, is_one_rope("1-12", "1{mark}12")) == (mark, true)
+    expect (mark, is_one_rope("112", "1{mark}12")) == (mark, false)
+  }
+}
+
+// Each letter can be written in two ways. Some of those take two characters, or aren't letters
+// until they're made plain.
+table Letter | usual: Str | other: Str {
+  n          | "N"        | "n"
+  w          | "W"        | "ｗ"
+  a_ring     | "Å"        | "a\u{30a}"
+  v          | "V"        | "Ⅴ"
+  zhe        | "Ж"        | "ж"
+  ki         | "कि"       | "कि"
+  north      | "北"       | "北"
+}
+
+table Marks | text: Str {
+  nothing   | ""
+  dash      | "-"
+  quote     | "’"
+  several   | "._/"
+}
+
+data Punctuated { letter: Letter, after: Marks }
+type RopeLetters = List<Punctuated> where 1 <= it.size <= 4
+
+fn rope_name(letters: RopeLetters) -> Text {
+  letters.map(written => "{written.letter.other}{written.after.text}").join("") + "1"
+}
+
+test "ropes are one exactly when their letters are, however those are punctuated" (
+  first: RopeLetters,
+  second: RopeLetters,
+) {
+  unpunctuated = first.map(written => "{written.letter.usual}").join("") + "1"
+  expect is_one_rope(rope_name(first), unpunctuated)
+  expect is_one_rope(rope_name(first), rope_name(second))
+    == (first.map(written => written.letter) == second.map(written => written.letter))
+}
+
+test "a dash beside any letter at all leaves a rope the same" {
+  for code in 0..0x1_0000 {
+    c = Char.of(u32(code)) else continue
+    if not unicode.is_letter(c) or unicode.is_default_ignorable(c) { continue }
+    expect (c, is_one_rope("{c}{c}", "{c}-{c}")) == (c, true)
+  }
+}
+
+// Ropes have another rule, which mustn't reach boats.
+test "in a boat's name, punctuation between letters is a space" {
+  for mark in punctuation() {
+    expect (mark, is_one_boat("Ann A", "Ann{mark}A")) == (mark, true)
+    expect (mark, is_one_boat("Anna", "Ann{mark}A")) == (mark, false)
+  }
+}
