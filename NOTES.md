@@ -9,7 +9,7 @@
 - **Are there other percentages?** The spec says "such as". Only `loss` and `spoiled` are known, and
   any other word is refused, so that a mistyped `loss` can't skip its check.
 - **Should the farm list its ropes and boats?** With no list to check a name against, a span counts
-  twice, with no flag, if its rope is written both as `NW1` and `N-W1`, as `A1` and `A1/A2`, with a
+  twice, with no flag, if its rope is written both as `A1` and `A1/A2`, with a
   Latin and a Cyrillic A, or in Turkish as `IŞIK` and `Işık`. `Ann's` and `Anns` are two boats. The
   other way round, `A1'` is taken for `A1`, and `A1²` for `A12`.
 - **Should a refused entry hold out the ones that it overlaps?** For now it doesn't. The other entry
@@ -31,7 +31,8 @@
 2. An entry never counts if its weights and its stated loss disagree by more than my tolerance, and
    is never refused for a disagreement that's within it.
 3. A wet figure is never added to a drained one.
-4. No stretch of rope counts twice, and every entry that overlaps another is flagged.
+4. No stretch of rope counts twice, however the letters of its name are punctuated, and every entry
+   that overlaps another is flagged.
 5. Nothing goes missing: each entry is in the totals, or is listed with its place and the reason.
 6. A harvest is never credited to the wrong boat.
 7. No weight or span counts if its point might mark thousands. That's a weight in `kg`, or either
@@ -64,8 +65,11 @@
   to U+001E, or a byte-order mark that doesn't start the line.
 - Lines end in LF, CR LF or CR, or in a word processor's line break (VT, U+0085, U+2028 or U+2029).
   A page break (FF) ends one too, unless it's beside another line end.
-- In a name, punctuation counts as a space, and a space only counts between two letters or two
-  digits. So `Sea-Otter` is `Sea Otter`, but `1-12` isn't `11-2`. Full-width letters are plain ones.
+- In a rope's name, punctuation between two letters counts for nothing, even several marks in a row.
+- Any other punctuation in a name counts as a space, and a space only counts between two letters or
+  two digits. So the boat `Sea-Otter` is `Sea Otter`, but `1-12` isn't `11-2`.
+- Full-width letters and Roman numerals such as `Ⅳ` are plain letters, and an accent is a part of
+  its letter.
 - A number in a name counts by its value, in any script's digits. So `A1.05` is `A1.5`.
 - A name needs a letter or a digit, and a rope's can't have a symbol, such as `+` or `=`.
 - Rows are in order of name, with A2 before A10.

@@ -23,7 +23,7 @@ pub fn read(line: Words, tolerance: Tolerance) -> Line {
   // A line only names a boat if it says so, and has no figures that would go missing.
   claim if result is :boat(name) {
     line.all[0].lower == "boat"
-      and name == Name(boat_on(line))
+      and name == Name(:boat, boat_on(line))
       and name.text == line.all[1..].map(word => word.text).join(" ")
       and every i in 1..line.all.size { not notation.has_figure(line.all, i) }
   }
@@ -51,7 +51,7 @@ pub fn read(line: Words, tolerance: Tolerance) -> Line {
 
   claim if result is :cut(cut) {
     entry_on(line) returns written
-      and cut.rope == Name(written.rope)
+      and cut.rope == Name(:rope, written.rope)
       and cut.span == written.span
       and cut.crop == reconcile.reconcile(written.figures, tolerance)
   }
@@ -78,7 +78,7 @@ fn may_have_named_boat(line: Words) -> Bool {
 fn understand(line: Words, first: Word, tolerance: Tolerance) -> Line {
   line.check_readable()
   match first.lower {
-    "boat" => :boat(Name(boat_on(line)))
+    "boat" => :boat(Name(:boat, boat_on(line)))
     "rope" => :cut(reconciled(entry_on(line), first.column, tolerance))
     else => fail first.unexpected("a line that starts with \"boat\" or \"rope\"")
   }
@@ -104,5 +104,5 @@ fn reconciled(written: WrittenEntry, column: Int, tolerance: Tolerance) -> Cut {
     fail Mistake { column: at_fault, reason: mismatch.reason(tolerance) }
   }
 
-  Cut { column, rope: Name(written.rope), span: written.span, crop }
+  Cut { column, rope: Name(:rope, written.rope), span: written.span, crop }
 }

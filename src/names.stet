@@ -5,21 +5,20 @@ import unicode
 // Names with the same key are the same boat or rope.
 pub data Name { text: Text, key: Text }
 
-pub fn Name.new(text: Str) -> Name {
+pub type Kind = rope | boat
+
+pub fn Name.new(kind: Kind, text: Str) -> Name {
   // Most names are plain, and this is much quicker.
   is_plain = text.bytes.all(byte => byte.is_letter() or byte.is_digit())
-  Name { text, key: if is_plain { with_plain_numbers(text.lower_ascii()) } else { key_of(text) } }
+  key = if is_plain { with_plain_numbers(text.lower_ascii()) } else { key_of(kind, text) }
+  Name { text, key }
 }
 
-// Punctuation counts as a space, and a space only counts between two letters or two digits. So
-// "A1", "a-1" and "A1:" are one name, but "1-12" isn't "11-2", and "Ann A" isn't "Anna".
-fn key_of(text: Str) -> Text {
+// A space only counts between two letters or two digits. So "A1", "a-1" and "A1:" are one name, but
+// "1-12" isn't "11-2", and "Ann A" isn't "Anna".
+fn key_of(kind: Kind, text: Str) -> Text {
   // This comes first, since NFKC turns some punctuation, such as an overline, into an accent.
-  var spaced = ""
-  for c in text.chars {
-    spaced.push_char(if is_punctuation(c) { ' ' } else { c })
-  }
-
+  spaced = without_punctuation(kind, text)
   var key = "", previous: Char? = none
   for word in unicode.words(unicode.name_key(unicode.nfkc(spaced))) {
     chars = word.char_list()
@@ -29,6 +28,36 @@ fn key_of(text: Str) -> Text {
   }
 
   with_plain_numbers(key)
+}
+
+// Turns each run of punctuation into a space, or drops it where it counts for nothing.
+fn without_punctuation(kind: Kind, text: Str) -> Text {
+  var spaced = "", rest = text
+  loop {
+    (before, from_marks) = unicode.split_prefix_where(rest, c => not is_punctuation(c))
+    (_, after) = unicode.split_prefix_where(from_marks, c => is_punctuation(c))
+    spaced.add(before)
+    if after.is_empty() { return spaced }
+    if not (kind is :rope and is_between_letters(before, after)) { spaced.push(' ') }
+    rest = after
+  }
+}
+
+fn is_between_letters(before: Str, after: Str) -> Bool {
+  after.chars.first() is some(next)
+    and is_lettering(next)
+    and before.chars.last() is some(previous)
+    and is_lettering(previous)
+}
+
+// An accent that's typed by itself is a part of its letter, and "Ⅳ" is a way of writing "IV".
+fn is_lettering(c: Char) -> Bool {
+  if Int(c) < 0x80 { return unicode.is_letter(c) }
+  is_letter_or_accent(c) or unicode.nfkc("{c}").chars.all(plain => is_letter_or_accent(plain))
+}
+
+fn is_letter_or_accent(c: Char) -> Bool {
+  unicode.is_letter(c) or unicode.category(c).label.starts_with("M")
 }
 
 // Writes each number in ASCII digits with no padding, so that "A01" is "A1".
@@ -52,7 +81,7 @@ fn with_plain_numbers(text: Str) -> Text {
 
 // "2" and "(2)" are numbers, but "06:30" and "3 crew" aren't.
 pub fn is_number(text: Str) -> Bool {
-  key = Name(text).key
+  key = Name(:boat, text).key
   not key.is_empty() and key.chars.all(c => unicode.is_digit(c))
 }
 

@@ -7,12 +7,14 @@ test "case, punctuation, padding and the form of a character don't make another 
     ("A1", "Ａ１"),
     ("Å1", "A\u{30a}1"),
     ("1-12", "1–12"),
-    ("Sea Otter", "sea-otter"),
     ("Tern 2", "Tern #2"),
   )
 
-  expect Name(first).key == Name(second).key
+  kind = each(Kind.all)
+  expect Name(kind, first).key == Name(kind, second).key
 }
+
+expect Name(:boat, "Sea Otter").key == Name(:boat, "sea-otter").key
 
 test "other letters or digits, or other gaps between them, do" {
   (first, second) = each(
@@ -27,7 +29,8 @@ test "other letters or digits, or other gaps between them, do" {
     ("Tern", "Tern+"),
   )
 
-  expect Name(first).key != Name(second).key
+  kind = each(Kind.all)
+  expect Name(kind, first).key != Name(kind, second).key
 }
 
 type Number = Int where 0 <= it <= 120
@@ -52,21 +55,22 @@ fn Style.write(self, number: Number) -> Text {
 }
 
 // A rope of site A has a row, and may have a place in it.
-fn Style.key(self, row: Number, place: Number?) -> Text {
+fn Style.key(self, kind: Kind, row: Number, place: Number?) -> Text {
   dash = if @has_dash { "-" } else { "" }
-  Name("A{dash}{@write(row)}{place.map(number => ".{@write(number)}") else ""}").key
+  Name(kind, "A{dash}{@write(row)}{place.map(number => ".{@write(number)}") else ""}").key
 }
 
 test "a name's numbers count by their value, however they're written" (
+  kind: Kind,
   first: Style,
   second: Style,
   row: Number,
   place: Number?,
 ) {
-  key = first.key(row, place)
+  key = first.key(kind, row, place)
   for other in 0..=120 {
-    expect (second.key(other, place) == key) == (other == row)
-    expect (second.key(row, other) == key) == (place == other)
+    expect (second.key(kind, other, place) == key) == (other == row)
+    expect (second.key(kind, row, other) == key) == (place == other)
   }
 }
 
@@ -74,10 +78,12 @@ test "no mark beside a rope's name makes another rope" {
   for code in 0..0x2_0000 {
     c = Char.of(u32(code)) else continue
     if not unicode.is_punctuation_or_symbol(c) { continue }
-    for name in ["A1{c}", "{c}A1", "A{c}1"] { expect has_symbol(name) or Name(name).key == "a1" }
+    for name in ["A1{c}", "{c}A1", "A{c}1"] {
+      expect has_symbol(name) or Name(:rope, name).key == "a1"
+    }
   }
 }
 
-test "a plain name has the key that the full rule gives it" (text: Text) {
-  expect Name(text).key == key_of(text)
+test "a plain name has the key that the full rule gives it" (kind: Kind, text: Text) {
+  expect Name(kind, text).key == key_of(kind, text)
 }
