@@ -327,6 +327,8 @@ table BoatLine | text: Str                          | names: Str? {
   tern_again   | " BOAT tern: # late"               | "tern"
   skua         | "boat Skua"                        | "skua"
   skua_again   | "\u{feff}boat SKUA"                | "skua"
+  anns         | "boat Anns"                        | "anns"
+  anns_again   | "boat Ann's"                       | "anns"
   misspelled   | "baot Skua"                        | none
   with_entry   | "boat Skua A2 0-50m wet 400kg"     | none
   after_entry  | "rope A2 0-50m wet 400kgboat Skua" | none
@@ -403,8 +405,8 @@ fn weights_in(report: Str, title: Str) -> Map<Text, Text> {
   var weights = Map<Text, Text>()
   for row in section(report, title) {
     cells = row.words().list()
-    name =
-      cells[0].lower_ascii().replace(":", "").replace(",", "").replace("-", "").replace("0", "")
+    var name = cells[0].lower_ascii()
+    for added in [":", ",", "-", "'", "0"] { name = name.replace(added, "") }
     if name == "rope" or name == "boat" { continue }
     expect not weights.has(name)
     weights[name] = cells[cells.size - 3].replace(",", "")

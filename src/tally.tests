@@ -297,9 +297,45 @@ test "a dash beside any letter at all leaves a rope the same" {
 }
 
 // Ropes have another rule, which mustn't reach boats.
-test "in a boat's name, punctuation between letters is a space" {
+test "between a boat's letters, an apostrophe is nothing, and any other mark is a space" {
   for mark in punctuation() {
-    expect (mark, is_one_boat("Ann A", "Ann{mark}A")) == (mark, true)
-    expect (mark, is_one_boat("Anna", "Ann{mark}A")) == (mark, false)
+    is_apostrophe = mark is '\'' | '’'
+    expect (mark, is_one_boat("Ann A", "Ann{mark}A")) == (mark, not is_apostrophe)
+    expect (mark, is_one_boat("Anna", "Ann{mark}A")) == (mark, is_apostrophe)
   }
+}
+
+table Gap        | text: Str | parts_letters: Bool {
+  nothing        | ""        | false
+  straight       | "'"       | false
+  curly          | "’"       | false
+  space          | " "       | true
+  dash           | "-"       | true
+  before_a_space | "' "      | true
+  after_a_space  | " ’"      | true
+  after_a_point  | ".'"      | true
+  doubled        | "''"      | true
+}
+
+data Spaced { letter: Letter, after: Gap }
+type BoatLetters = List<Spaced> where it.size <= 4
+
+test "a boat is the same with apostrophes or without, but not without its gaps" (
+  letters: BoatLetters,
+) {
+  var written = "", with_gaps = "", without_gaps = ""
+  for Spaced { letter, after } in letters {
+    written.add("{letter.other}{after.text}")
+    with_gaps.add(if after.parts_letters { "{letter.usual} " } else { "{letter.usual}" })
+    without_gaps.add(letter.usual)
+  }
+
+  expect is_one_boat("{written}s", "{with_gaps}s")
+  expect is_one_boat("{written}s", "{without_gaps}s") == (with_gaps == without_gaps)
+}
+
+test "an apostrophe between a boat's digits still parts them" {
+  mark = each("'", "’")
+  expect is_one_boat("Tern 1{mark}2", "Tern 1 2")
+  expect not is_one_boat("Tern 1{mark}2", "Tern 12")
 }
