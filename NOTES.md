@@ -10,7 +10,7 @@
   any other word is refused, so that a mistyped `loss` can't skip its check.
 - **Should the farm list its ropes and boats?** With no list to check a name against, a span counts
   twice, with no flag, if its rope is written both as `A1` and `A1/A2`, with a
-  Latin and a Cyrillic A, or in Turkish as `IŞIK` and `Işık`. `Ann's` and `Anns` are two boats. The
+  Latin and a Cyrillic A, or in Turkish as `IŞIK` and `Işık`. The
   other way round, `A1'` is taken for `A1`, and `A1²` for `A12`.
 - **Should a refused entry hold out the ones that it overlaps?** For now it doesn't. The other entry
   counts, and the overlap is only flagged once the refused one is mended.
@@ -66,11 +66,14 @@
 - Lines end in LF, CR LF or CR, or in a word processor's line break (VT, U+0085, U+2028 or U+2029).
   A page break (FF) ends one too, unless it's beside another line end.
 - In a rope's name, punctuation between two letters counts for nothing, even several marks in a row.
+- In a boat's name, only a lone `'` or `’` between two letters does. So `O'Brien` is `OBrien`, and
+  isn't `O Brien`.
 - Any other punctuation in a name counts as a space, and a space only counts between two letters or
   two digits. So the boat `Sea-Otter` is `Sea Otter`, but `1-12` isn't `11-2`.
 - Full-width letters and Roman numerals such as `Ⅳ` are plain letters, and an accent is a part of
   its letter.
 - A number in a name counts by its value, in any script's digits. So `A1.05` is `A1.5`.
 - A name needs a letter or a digit, and a rope's can't have a symbol, such as `+` or `=`.
-- Rows are in order of name, with A2 before A10.
+- Rows are in order of name, with A2 before A10. A mark that counts for nothing is skipped, so `Oak`
+  comes before `O'Brien`.
 - A rope or a boat with no counted entry has no row, and with none at all there are no tables.

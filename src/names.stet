@@ -35,13 +35,16 @@ fn without_punctuation(kind: Kind, text: Str) -> Text {
   var spaced = "", rest = text
   loop {
     (before, from_marks) = unicode.split_prefix_where(rest, c => not is_punctuation(c))
-    (_, after) = unicode.split_prefix_where(from_marks, c => is_punctuation(c))
+    (marks, after) = unicode.split_prefix_where(from_marks, c => is_punctuation(c))
     spaced.add(before)
     if after.is_empty() { return spaced }
-    if not (kind is :rope and is_between_letters(before, after)) { spaced.push(' ') }
+    if not (joins_letters(kind, marks) and is_between_letters(before, after)) { spaced.push(' ') }
     rest = after
   }
 }
+
+// "N-W1" is "NW1", and "Mary's" is "Marys". But the boat "Ann-A" is "Ann A", and not "Anna".
+fn joins_letters(kind: Kind, marks: Str) -> Bool { kind is :rope or marks is "'" | "’" }
 
 fn is_between_letters(before: Str, after: Str) -> Bool {
   after.chars.first() is some(next)

@@ -37,3 +37,10 @@ test "a total that doesn't fit is a failure" {
   figures = each("0-1m wet 9000000000000t", "0-9000000000000000m wet 1kg")
   expect total(entries_in("boat Tern\nrope A {figures}\nrope B {figures}"), :wet) fails TooLarge {}
 }
+
+test "a mark that counts for nothing doesn't move a row, however the name is first spelled" {
+  (rope, boat) = each(("NW1", "OBrien"), ("N-W1", "O'Brien"))
+  entries = entries_in("boat {boat}\nrope {rope} 0-5m wet 4kg\nboat Oak\nrope NE1 0-5m wet 4kg")
+  expect breakdown(entries, :rope).rows.map(row => row.name.text) == ["NE1", rope]
+  expect breakdown(entries, :boat).rows.map(row => row.name.text) == ["Oak", boat]
+}
