@@ -1,30 +1,8 @@
 # Notes
 
 ## Open questions
-- **Which of two overlapping entries is right?** The program can't tell, so it counts neither and
-  flags both, even if they're exact copies. Counting the first would let the order of the files
-  decide which boat gets the credit.
-- **Can a rope regrow and be cut again?** Tallies have no dates, so one run is one harvest. A second
-  cut of the same span has to go in a run of its own.
-- **Are there other percentages?** The spec says "such as". Only `loss` and `spoiled` are known, and
-  any other word is refused, so that a mistyped `loss` can't skip its check.
-- **Should the farm list its ropes and boats?** With no list to check a name against, a span counts
-  twice, with no flag, if its rope is written both as `A1` and `A1/A2`, with a
-  Latin and a Cyrillic A, or in Turkish as `IŞIK` and `Işık`. The
-  other way round, `A1'` is taken for `A1`, and `A1²` for `A12`.
-- **Should a refused entry hold out the ones that it overlaps?** For now it doesn't. The other entry
-  counts, and the overlap is only flagged once the refused one is mended.
-- **Should a comment have to keep clear of boats?** Two cases give a harvest to the wrong boat with
-  no warning. `boat Tern # B` and `boat Tern # 2 (Ann)` name Tern. And if `cat` joins a tally that
-  ends in a comment with no line end, the next one's first line becomes comment, as in
-  `# tornboat Skua`, so name each tally as a file of its own. Catching these would refuse notes such
-  as `# 3 crew` and `# lifeboat drill`.
-- **Should a boat's name be held to a stricter form?** An entry that has lost both its line end and
-  its `rope`, and has no well-written figure, is taken for a name, as in `boat Skua A2 0-50 400kgs`.
-  So is `Ternboat Skua`, which `cat` can make. A list of boats would catch both.
-- **Should every refused line put the boat in doubt?** For now, one that starts with `rope` and
-  doesn't have `boat` in it leaves the boat as it was, so that one slip doesn't hold out a whole
-  tally. So after `rope A1 0-5m wet 4kg Skua`, which is refused, entries don't go to Skua.
+- **Should `‘` and the full-width `＇` count as apostrophes in a boat's name?** Only `'` and `’` do.
+  The others are spaces, so `Mary‘s` gets a row apart from `Mary's`, with no warning.
 
 ## Rules that must always hold
 1. A percentage that doesn't say whether it's of the wet or the drained weight is never accepted.
@@ -39,6 +17,8 @@
    end of a span, written as one or two digits, the first not 0, a point and exactly three digits.
 
 ## Other rules
+- `loss` and `spoiled` are the only percentages. Any other word is refused, so that a mistyped
+  `loss` can't skip its check.
 - A weight of 0 is refused, since it more likely means "not weighed".
 - A drained weight above the wet one is refused, whatever the tolerance.
 - A loss of 100% of wet or more is refused, and so is spoilage above 100%. A loss may be above 100%
@@ -50,11 +30,15 @@
   would seem to be within the tolerance.
 - A field may be given once in an entry, and a unit may have a space before it.
 - A span has to end after it starts. Spans that only touch don't overlap.
-- A refused entry isn't checked for overlaps, and is listed with only its first fault.
+- All overlapping entries stay out, even exact copies.
+- A refused entry holds out no other, and is listed with only its first fault.
 - An overlapping entry is listed with one of the entries that it overlaps.
 - After a refused line that may have been meant to name a boat (it doesn't start with `rope`, or has
   `boat` anywhere in it), entries are refused until the next good `boat` line. Such a line counts
-  among the refused.
+  among the refused. Any other refused line leaves the boat as it was, even
+  `rope A1 0-5m wet 4kg Skua`.
+- There's no list of ropes or boats, and no stricter form for a boat's name or a comment than these
+  rules give. So `boat Skua A2 0-50 400kgs`, which has no well-written figure, names a boat.
 - A name can't contain `%`. So that an entry on the same line isn't swallowed, a boat's name can't
   have a number with the unit `m`, `kg` or `t`, or one that follows `wet` or `drained`, and `rope`
   can only be its first or last word. `Tern 2` and `N-45-T` are names, but `Tern 2T` isn't.
@@ -72,7 +56,9 @@
   two digits. So the boat `Sea-Otter` is `Sea Otter`, but `1-12` isn't `11-2`.
 - Full-width letters and Roman numerals such as `Ⅳ` are plain letters, and an accent is a part of
   its letter.
-- A number in a name counts by its value, in any script's digits. So `A1.05` is `A1.5`.
+- A number in a name counts by its value, in any script's digits. So `A1.05` is `A1.5`, and `A1²`
+  is `A12`.
+- Case is matched by Unicode's default rules, so the Turkish `IŞIK` and `Işık` are two names.
 - A name needs a letter or a digit, and a rope's can't have a symbol, such as `+` or `=`.
 - Rows are in order of name, with A2 before A10. A mark that counts for nothing is skipped, so `Oak`
   comes before `O'Brien`.

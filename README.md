@@ -54,6 +54,21 @@ three of the four counted entries have that weight, and the row covers only thos
 drained tables may cover different entries, and their difference isn't the drainage loss. "Worked
 out" and "Spoiled" are parts of the weight beside them, and haven't been subtracted from it.
 
+## What it can't catch
+
+There's no list of ropes or boats, so look down each table for a row that shouldn't be there.
+- `A1/A2` is a rope of its own, and is never checked against A1 or A2. Write an entry for each rope.
+- `A1'` is A1. Give another rope other letters or digits, such as `A1b`.
+- Look-alike letters from another alphabet, such as a Cyrillic `А` for `A`, make another name. If
+  two rows look the same, retype the name.
+- `boat Tern # B` names Tern, since the rest is a comment. Write `boat Tern B`.
+- Name tallies as separate files. Joining them, as `cat` does, can lose a `boat` line in a comment,
+  and its entries then go to the boat before.
+- With three digits before it, a point always marks decimals. Write 120,000 kg as `120t`, since
+  `120.000kg` is 120 kg.
+
+For now, one run is one harvest. Put a second cut of the same span in a run of its own.
+
 ## What's proved, and what's tested
 
 The proofs start once a file has been split into lines and words and its comments are dropped, and
@@ -89,7 +104,7 @@ Proved, for every input:
   unless that line is too large to hold.
 
 The last two take two names for the same rope or boat if they have the same key. Which spellings
-share a key is only tested, and NOTES.md says where that can go wrong.
+share a key is only tested, and "What it can't catch" says where that can go wrong.
 
 Also only tested: splitting a file into lines and words, comments, the column and the wording of a
 refusal, the order of rows, passing each file and result from one step to the next, printing the

@@ -339,3 +339,10 @@ test "an apostrophe between a boat's digits still parts them" {
   expect is_one_boat("Tern 1{mark}2", "Tern 1 2")
   expect not is_one_boat("Tern 1{mark}2", "Tern 12")
 }
+
+test "names have the limits that README.md gives" {
+  expect not is_one_rope("A1", "A1/A2") and not is_one_rope("A2", "A1/A2")
+  expect is_one_rope("A1", "A1'") and not is_one_rope("A1", "A1b")
+  expect not is_one_rope("A1", "\u{410}1")
+  expect is_one_boat("Tern", "Tern # B") and not is_one_boat("Tern", "Tern B")
+}
