@@ -1,20 +1,26 @@
 # Notes
 
 ## Open questions
-- **Should `‘` and the full-width `＇` count as apostrophes in a boat's name?** Only `'` and `’` do.
-  The others are spaces, so `Mary‘s` gets a row apart from `Mary's`, with no warning.
+- **Should a boat's name be refused for the word `date`, or for a date in another form?** Only the
+  form `2027-04-12` is refused. So `boat Skua date 13/04/2027` names a boat, and its entries keep
+  the date above.
 
 ## Rules that must always hold
 1. A percentage that doesn't say whether it's of the wet or the drained weight is never accepted.
 2. An entry never counts if its weights and its stated loss disagree by more than my tolerance, and
    is never refused for a disagreement that's within it.
 3. A wet figure is never added to a drained one.
-4. No stretch of rope counts twice, however the letters of its name are punctuated, and every entry
-   that overlaps another is flagged.
-5. Nothing goes missing: each entry is in the totals, or is listed with its place and the reason.
+4. No stretch of rope counts twice within the regrowth time, whichever periods its cuts fall in and
+   however the letters of its name are punctuated. With no regrowth time, or if either cut is
+   undated, it never counts twice. Every entry that overlaps another is flagged.
+5. Nothing goes missing: each entry is in the totals, is listed with its place and the reason, or is
+   among those that the first line gives as outside the period.
 6. A harvest is never credited to the wrong boat.
 7. No weight or span counts if its point might mark thousands. That's a weight in `kg`, or either
    end of a span, written as one or two digits, the first not 0, a point and exactly three digits.
+8. With the same tallies, tolerance and regrowth, back-to-back periods add up exactly to the period
+   that spans them. No entry is paid twice, or dropped between them.
+9. An entry is never totalled under any date but the one in force at its line.
 
 ## Other rules
 - `loss` and `spoiled` are the only percentages. Any other word is refused, so that a mistyped
@@ -31,12 +37,23 @@
 - A field may be given once in an entry, and a unit may have a space before it.
 - A span has to end after it starts. Spans that only touch don't overlap.
 - All overlapping entries stay out, even exact copies.
-- A refused entry holds out no other, and is listed with only its first fault.
+- A refused entry holds out no other, and is listed with only its first fault. But overlaps are
+  found before a period is applied, so an undated entry that overlaps is listed as overlapping, and
+  holds out the other.
 - An overlapping entry is listed with one of the entries that it overlaps.
 - After a refused line that may have been meant to name a boat (it doesn't start with `rope`, or has
   `boat` anywhere in it), entries are refused until the next good `boat` line. Such a line counts
   among the refused. Any other refused line leaves the boat as it was, even
   `rope A1 0-5m wet 4kg Skua`.
+- A refused line that puts the boat in doubt, as a bad `date` line does, also leaves the entries
+  below undated until the next good `date` line. So does a `rope` line with `date` anywhere in it,
+  whatever it's refused for. Neither `boat` nor `date` is looked for in a comment.
+- Good `boat` and `date` lines don't disturb each other, so a good `date` line doesn't end a doubt
+  about the boat.
+- A date, in a tally or an option, is a real day from 2000 to 2099, written like `2027-04-12` in
+  ASCII. Nothing but a comment may follow it on a `date` line.
+- A boat's name is refused if any part of a word has that form, real day or not.
+- Refusals are listed in the order that the files were named, and then by line.
 - There's no list of ropes or boats, and no stricter form for a boat's name or a comment than these
   rules give. So `boat Skua A2 0-50 400kgs`, which has no well-written figure, names a boat.
 - A name can't contain `%`. So that an entry on the same line isn't swallowed, a boat's name can't
@@ -50,8 +67,8 @@
 - Lines end in LF, CR LF or CR, or in a word processor's line break (VT, U+0085, U+2028 or U+2029).
   A page break (FF) ends one too, unless it's beside another line end.
 - In a rope's name, punctuation between two letters counts for nothing, even several marks in a row.
-- In a boat's name, only a lone `'` or `’` between two letters does. So `O'Brien` is `OBrien`, and
-  isn't `O Brien`.
+- In a boat's name, only a lone `'`, `’`, `‘` or `＇` between two letters does. So `O'Brien` is
+  `OBrien`, and isn't `O Brien`.
 - Any other punctuation in a name counts as a space, and a space only counts between two letters or
   two digits. So the boat `Sea-Otter` is `Sea Otter`, but `1-12` isn't `11-2`.
 - Full-width letters and Roman numerals such as `Ⅳ` are plain letters, and an accent is a part of
@@ -62,4 +79,5 @@
 - A name needs a letter or a digit, and a rope's can't have a symbol, such as `+` or `=`.
 - Rows are in order of name, with A2 before A10. A mark that counts for nothing is skipped, so `Oak`
   comes before `O'Brien`.
-- A rope or a boat with no counted entry has no row, and with none at all there are no tables.
+- A rope, a boat or a day with no counted entry has no row, and with none at all there are no
+  tables.
