@@ -44,7 +44,9 @@ fn without_punctuation(kind: Kind, text: Str) -> Text {
 }
 
 // "N-W1" is "NW1", and "Mary's" is "Marys". But the boat "Ann-A" is "Ann A", and not "Anna".
-fn joins_letters(kind: Kind, marks: Str) -> Bool { kind is :rope or marks is "'" | "’" }
+fn joins_letters(kind: Kind, marks: Str) -> Bool {
+  kind is :rope or marks is "'" | "’" | "‘" | "＇"
+}
 
 fn is_between_letters(before: Str, after: Str) -> Bool {
   after.chars.first() is some(next)

@@ -299,7 +299,7 @@ test "a dash beside any letter at all leaves a rope the same" {
 // Ropes have another rule, which mustn't reach boats.
 test "between a boat's letters, an apostrophe is nothing, and any other mark is a space" {
   for mark in punctuation() {
-    is_apostrophe = mark is '\'' | '’'
+    is_apostrophe = mark is '\'' | '’' | '‘' | '＇'
     expect (mark, is_one_boat("Ann A", "Ann{mark}A")) == (mark, not is_apostrophe)
     expect (mark, is_one_boat("Anna", "Ann{mark}A")) == (mark, is_apostrophe)
   }
@@ -309,6 +309,8 @@ table Gap        | text: Str | parts_letters: Bool {
   nothing        | ""        | false
   straight       | "'"       | false
   curly          | "’"       | false
+  opening        | "‘"       | false
+  full_width     | "＇"      | false
   space          | " "       | true
   dash           | "-"       | true
   before_a_space | "' "      | true
@@ -335,7 +337,7 @@ test "a boat is the same with apostrophes or without, but not without its gaps" 
 }
 
 test "an apostrophe between a boat's digits still parts them" {
-  mark = each("'", "’")
+  mark = each("'", "’", "‘", "＇")
   expect is_one_boat("Tern 1{mark}2", "Tern 1 2")
   expect not is_one_boat("Tern 1{mark}2", "Tern 12")
 }
