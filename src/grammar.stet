@@ -177,3 +177,8 @@ pub spec fn has_figure(all: [Word], at: Int) -> Bool {
     or grams_at(all, at) is not none
     or (all.get(at) is some(word) and word.lower.has('%'))
 }
+
+// The date at `at`, if it's the last word of the line.
+pub spec fn date_at(all: [Word], at: Int) -> Date? {
+  if 0 <= at and at == all.size - 1 { dates.parse(all[at].text) } else { none }
+}

@@ -1,18 +1,21 @@
 // Decides what one line of a tally is, without regard to the lines around it.
+import ./dates { Date }
 import ./names { Name }
 import ./notation { Span, WrittenEntry }
 import ./reconcile { Crop, Tolerance }
 import ./words { Mistake, Word, Words }
 
-// An entry that makes sense by itself, and has no boat yet.
+// An entry that makes sense by itself, and has no boat or date yet.
 pub data Cut { column: Int, rope: Name, span: Span, crop: Crop }
 
 pub type Line =
   | blank
   | boat(Name)
+  | date(Date)
   | cut(Cut)
   | bad_cut(Mistake)
-  | maybe_boat(Mistake)  // This was refused too, and may have been meant to name a boat.
+  | maybe_date(Mistake)  // This is a bad cut that may have been meant to give a date.
+  | maybe_boat(Mistake)  // This was refused too, and may have been meant to give a boat or a date.
 
 pub fn read(line: Words, tolerance: Tolerance) -> Line {
   proved require line.at == 0
@@ -28,11 +31,23 @@ pub fn read(line: Words, tolerance: Tolerance) -> Line {
       and every i in 1..line.all.size { not notation.has_figure(line.all, i) }
   }
 
+  // A line gives a date exactly when it's "date" and that date, and can be read.
+  claim (result is :date(_))
+    == (line.all.first()?.lower == "date"
+      and line.check_readable() succeeds
+      and notation.date_at(line.all, 1) is not none)
+  claim if result is :date(date) { notation.date_at(line.all, 1) == date }
+
   // Any other line leaves the boat as it was only if it starts with "rope", and either is a sound
   // entry or doesn't mention a boat.
-  claim if result is :cut(_) | :bad_cut(_) { line.all[0].lower == "rope" }
-  claim if result is :bad_cut(_) {
+  claim if result is :cut(_) | :bad_cut(_) | :maybe_date(_) { line.all[0].lower == "rope" }
+  claim if result is :bad_cut(_) | :maybe_date(_) {
     every word in line.all { not word.lower.contains("boat") }
+  }
+
+  // A bad cut leaves the date as it was exactly when it doesn't mention one.
+  claim if result is :bad_cut(_) | :maybe_date(_) {
+    (result is :maybe_date(_)) == line.all.any(word => word.lower.contains("date"))
   }
 
   // No other refused line holds out the entries below it.
@@ -65,28 +80,37 @@ pub fn read(line: Words, tolerance: Tolerance) -> Line {
 
   first = line.all.first() else return :blank
   understand(line, first, tolerance) catch mistake {
-    if may_have_named_boat(line) { :maybe_boat(mistake) } else { :bad_cut(mistake) }
+    if may_have_named_boat(line) { return :maybe_boat(mistake) }
+    if line.mentions("date") { :maybe_date(mistake) } else { :bad_cut(mistake) }
   }
 }
 
 // The entries below a line such as "baot Tern" mustn't go to the boat that was named above it.
-// "boat" may be a part of a word, as when files are joined and the first has no final line end.
 fn may_have_named_boat(line: Words) -> Bool {
-  line.all.first()?.lower != "rope" or line.all.any(word => word.lower.contains("boat"))
+  line.all.first()?.lower != "rope" or line.mentions("boat")
 }
+
+// The rope's name is the only word of a sound entry that could.
+pub fn Cut.mentions_date(self) -> Bool { @rope.text.lower_ascii().contains("date") }
 
 fn understand(line: Words, first: Word, tolerance: Tolerance) -> Line {
   line.check_readable()
   match first.lower {
     "boat" => :boat(Name(:boat, boat_on(line)))
+    "date" => :date(date_on(line))
     "rope" => :cut(reconciled(entry_on(line), first.column, tolerance))
-    else => fail first.unexpected("a line that starts with \"boat\" or \"rope\"")
+    else => fail first.unexpected("a line that starts with \"boat\", \"date\" or \"rope\"")
   }
 }
 
 fn boat_on(take line: Words) -> Text {
   _ = line.next()
   notation.read_boat(edit line)
+}
+
+fn date_on(take line: Words) -> Date {
+  _ = line.next()
+  notation.read_date(edit line)
 }
 
 fn entry_on(take line: Words) -> WrittenEntry {

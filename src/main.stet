@@ -9,9 +9,10 @@ import ./tally { Tally }
 import ./totals
 
 // Totals seaweed harvest tallies by rope and by boat. With no FILE, it reads standard input.
-// A tally names a boat, and then has a line for each span that was cut:
+// A tally names a boat, may give a date, and then has a line for each span that was cut:
 //
 //   boat Sea Otter
+//   date 2027-04-12
 //   rope A1 0-50m wet 400kg drained 340kg loss 15% of wet spoiled 4% of drained
 data Options {
   files: List<cli.File>,

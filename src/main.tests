@@ -74,6 +74,16 @@ test "a reader that goes away ends the tool with 141" with scenarios {
   })
 }
 
+test "an overlap shows the date of an entry that has one" with scenarios {
+  input = "boat Tern\nrope A1 0-50m wet 4kg\ndate 2027-04-12\nrope A1 20-60m wet 3kg\n"
+  with_tool(() => {
+    expect section(run_command("", input: input).stdout, "Overlapping") == [
+      "stdin:2:1: rope A1 0-50m (Tern) overlaps 20-60m (Tern, 2027-04-12) at stdin:4:1",
+      "stdin:4:1: rope A1 20-60m (Tern, 2027-04-12) overlaps 0-50m (Tern) at stdin:2:1",
+    ]
+  })
+}
+
 // Each tally is a file's name and its text.
 fn expect_report(tallies: [(Str, Str)], exit_code: Int, report: Str) {
   with_tool(() => {

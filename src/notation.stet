@@ -1,12 +1,14 @@
-// Reads one line of a tally, which is either of these:
+// Reads one line of a tally, which is one of these:
 //
 //   boat Sea Otter
+//   date 2027-04-12
 //   rope A1 0-50m wet 400kg drained 340kg loss 15% of wet spoiled 4% of drained
 //
 // Whether an entry's figures make sense together is left to the reconcile module.
 part grammar
 
 import unicode
+import ./dates { Date }
 import ./names
 import ./units { Basis, Kg, Metres, Percent }
 import ./words { Mistake, Word, Words }
@@ -99,6 +101,19 @@ fn starts_with_unit(text: Str) -> Bool {
 
 fn leading_letters(text: Str) -> Str {
   unicode.split_prefix_where(text, c => unicode.is_letter(c)).0
+}
+
+// Reads what follows the word "date".
+pub fn read_date(edit line: Words) -> Date {
+  // The rest of the line is read if it's just a date, and only then.
+  claim succeeds == (date_at(line.all, old line.at) is not none)
+  claim if succeeds { date_at(line.all, old line.at) == result }
+
+  wanted = "a date such as 2027-04-12"
+  word = line.demand(wanted)
+  date = dates.parse(word.text) else fail word.unexpected(wanted)
+  if line.next() is some(extra) { fail extra.unexpected("the end of the line") }
+  date
 }
 
 // Reads what follows the word "rope".

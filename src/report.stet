@@ -41,7 +41,8 @@ fn describe(overlap: Overlap) -> Text {
 }
 
 fn cut(entry: Entry) -> Text {
-  "{units.short(entry.span.start)}-{units.short(entry.span.end)}m ({entry.boat.text})"
+  dated = entry.date.map(date => ", {date}") else ""
+  "{units.short(entry.span.start)}-{units.short(entry.span.end)}m ({entry.boat.text}{dated})"
 }
 
 fn titled_table(take rows: List<List<Text>>, grouping: Grouping, basis: Basis) -> Text {

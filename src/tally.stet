@@ -1,4 +1,5 @@
 // Reads whole tally files into entries that make sense by themselves, and refusals for the rest.
+import ./dates { Date }
 import ./lines { Cut, Line }
 import ./names { Name }
 import ./notation { Span }
@@ -11,7 +12,7 @@ pub Place is Shown {
   fn text(self) -> Text { "{@file}:{@line}:{@column}" }
 }
 
-pub data Entry { place: Place, boat: Name, rope: Name, span: Span, crop: Crop }
+pub data Entry { place: Place, boat: Name, date: Date?, rope: Name, span: Span, crop: Crop }
 pub data Refusal { place: Place, reason: Text }
 
 // Both lists are in the order of the files and their lines.
@@ -21,7 +22,7 @@ pub data Tally { entries: List<Entry> = [], refusals: List<Refusal> = [] }
 type Boat = not_named | named(Name) | in_doubt(since_line: Int)
 
 pub fn Tally.add_file(edit self, file: Str, contents: [u8], tolerance: Tolerance) {
-  // Earlier files lose nothing, and have no say in this one's boats.
+  // Earlier files lose nothing, and have no say in this one's boats or dates.
   claim @entries == old @entries + credit(file, lines_in(contents, tolerance)).entries
   claim @refusals == old @refusals + credit(file, lines_in(contents, tolerance)).refusals
 
@@ -59,19 +60,20 @@ fn with_plain_line_ends(contents: [u8]) -> Text {
   text
 }
 
-// Gives each cut in one file to its boat.
+// Gives each cut in one file to its boat and its date.
 fn credit(file: Str, take all: List<Line>) -> Tally {
-  // Nothing goes missing. Each line but a blank one or a boat's is one entry or one refusal.
+  // Nothing goes missing. Each line but a blank one, a boat's or a date's is one entry or one
+  // refusal.
   claim every i in 0..(old all).size { mentions(result, i + 1) == due((old all)[i]) }
 
-  // An entry is the cut on its line, and goes to the boat that's in force there.
+  // An entry is the cut on its line, and has the boat and the date that are in force there.
   claim every entry in result.entries { is_from(entry, file, old all) }
 
   // A refusal is at its line's mistake, or else is of a cut with no boat in force.
   claim every refusal in result.refusals { is_explained(refusal, file, old all) }
 
   spec given = all
-  var tally = Tally {}, boat = Boat.not_named
+  var tally = Tally {}, boat = Boat.not_named, date: Date? = none
   for index, line in take all {
     invariant every i in 0..given.size {
       mentions(tally, i + 1) == if i < index { due(given[i]) } else { 0 }
@@ -82,16 +84,20 @@ fn credit(file: Str, take all: List<Line>) -> Tally {
       else => boat_in_force(given, index) is none
     }
 
+    invariant date == date_in_force(given, index)
+
     number = index + 1
     match take line {
       :blank => {}
       :boat(name) => boat = :named(name)
+      :date(day) => date = day
       :cut(cut) => {
+        if boat is not :named(_) and cut.mentions_date() { date = none }
         place = Place { file, line: number, column: cut.column }
         match boat {
           :named(name) => {
             Cut { rope, span, crop, .. } = take cut
-            tally.entries.push(Entry { place, boat: name, rope, span, crop })
+            tally.entries.push(Entry { place, boat: name, date, rope, span, crop })
           }
           :not_named => tally.refusals.push(Refusal { place, reason: no_boat_yet })
           :in_doubt(since) => {
@@ -101,9 +107,14 @@ fn credit(file: Str, take all: List<Line>) -> Tally {
         }
       }
       :bad_cut(mistake) => tally.refusals.push(refusal_of(file, number, mistake))
+      :maybe_date(mistake) => {
+        tally.refusals.push(refusal_of(file, number, mistake))
+        date = none
+      }
       :maybe_boat(mistake) => {
         tally.refusals.push(refusal_of(file, number, mistake))
         boat = :in_doubt(number)
+        date = none
       }
     }
   }
@@ -125,7 +136,7 @@ spec fn mentions(tally: Tally, line: Int) -> Int {
 }
 
 spec fn due(line: Line) -> Int {
-  if line is :blank | :boat(_) { 0 } else { 1 }
+  if line is :blank | :boat(_) | :date(_) { 0 } else { 1 }
 }
 
 // The nearest line above `at` that named a boat, or may have been meant to, decides.
@@ -135,7 +146,19 @@ spec fn boat_in_force(all: [Line], at: Int) -> Name? {
   match try all.get(at - 1) {
     :boat(name) => name
     :maybe_boat(_) => none
-    :blank | :cut(_) | :bad_cut(_) => boat_in_force(all, at - 1)
+    :blank | :date(_) | :cut(_) | :bad_cut(_) | :maybe_date(_) => boat_in_force(all, at - 1)
+  }
+}
+
+// Likewise for the date. A cut that has no boat is a refused line too.
+spec fn date_in_force(all: [Line], at: Int) -> Date? {
+  decreases at
+
+  match try all.get(at - 1) {
+    :date(date) => date
+    :maybe_boat(_) | :maybe_date(_) => none
+    :cut(cut) if cut.mentions_date() and boat_in_force(all, at - 1) is none => none
+    :blank | :boat(_) | :cut(_) | :bad_cut(_) => date_in_force(all, at - 1)
   }
 }
 
@@ -143,6 +166,7 @@ spec fn is_from(entry: Entry, file: Str, all: [Line]) -> Bool {
   at = entry.place.line - 1
   entry.place.file == file
     and boat_in_force(all, at) == entry.boat
+    and date_in_force(all, at) == entry.date
     and all.get(at) == :cut(Cut {
       column: entry.place.column,
       rope: entry.rope,
@@ -155,9 +179,9 @@ spec fn is_explained(refusal: Refusal, file: Str, all: [Line]) -> Bool {
   at = refusal.place.line - 1
   line = all.get(at) else return false
   refusal.place.file == file and match line {
-    :bad_cut(mistake) | :maybe_boat(mistake) =>
+    :bad_cut(mistake) | :maybe_date(mistake) | :maybe_boat(mistake) =>
       refusal.place.column == mistake.column and refusal.reason == mistake.reason
     :cut(cut) => refusal.place.column == cut.column and boat_in_force(all, at) is none
-    :blank | :boat(_) => false
+    :blank | :boat(_) | :date(_) => false
   }
 }

@@ -348,3 +348,74 @@ test "names have the limits that README.md gives" {
   expect not is_one_rope("A1", "\u{410}1")
   expect is_one_boat("Tern", "Tern # B") and not is_one_boat("Tern", "Tern B")
 }
+
+fn Tally.datings(self) -> List<Text> {
+  @entries.map(entry => "{entry.boat.text} {entry.date?.text() else "undated"}")
+}
+
+const any_cut = "rope A1 0-5m wet 4kg"
+
+test "a date holds until the next one in its file, whatever the boat" {
+  tally = read_files([
+    """
+      boat Tern
+      {any_cut}
+      date 2027-04-12  # neap tide
+      {any_cut}
+      boat Skua
+      {any_cut}
+      DATE 2027-04-11
+      {any_cut}
+      """,
+    "boat Puffin\n{any_cut}",
+  ])
+
+  expect tally.reasons() == []
+  expect tally.datings()
+    == ["Tern undated", "Tern 2027-04-12", "Skua 2027-04-12", "Skua 2027-04-11", "Puffin undated"]
+}
+
+test "a line that puts the boat in doubt is refused at its fault, and ends the date" {
+  (line, reason) = each(
+    ("date 12/04/2027", `6 expected a date such as 2027-04-12, but found "12/04/2027"`),
+    ("date 2027-02-29 Skua", `6 expected a date such as 2027-04-12, but found "2027-02-29"`),
+    ("date 2100-01-01", `6 expected a date such as 2027-04-12, but found "2100-01-01"`),
+    ("date # 2027-04-13", "5 expected a date such as 2027-04-12, but the line ends"),
+    ("date 2027-04-13 Skua", `17 expected the end of the line, but found "Skua"`),
+    ("daet", `1 expected a line that starts with "boat", "date" or "rope", but found "daet"`),
+    ("boat", "5 expected the boat's name, but the line ends"),
+    ("rope A1 0-5m boat", `14 expected wet, drained, loss or spoiled, but found "boat"`),
+  )
+
+  tally = read_files(["boat Tern\ndate 2027-04-12\n{line}\n{any_cut}\nboat Skua\n{any_cut}"])
+  expect tally.datings() == ["Skua undated"]
+  expect tally.reasons() == [
+    "f1:3:{reason}",
+    "f1:4:1 the boat is unknown, since line 3 may have been meant to change it",
+  ]
+}
+
+test "a good date line doesn't end a doubt about the boat" {
+  tally = read_files(["boat Tern\ndate\ndate 2027-04-12\n{any_cut}\nboat Skua\n{any_cut}"])
+  expect tally.datings() == ["Skua 2027-04-12"]
+}
+
+test "a refused entry ends the date only if it mentions one, and keeps the boat" {
+  (line, date) = each(
+    ("rope A2 0-5m wet 4kg date 2027-04-13", "undated"),
+    ("rope A2 0-5m wet 4kgDate 2027-04-13", "undated"),
+    ("rope Update 0-5m", "undated"),
+    ("rope A2 0-5m", "2027-04-12"),
+    ("rope A2 0-5m # update later", "2027-04-12"),
+  )
+
+  tally = read_files(["boat Tern\ndate 2027-04-12\n{line}\n{any_cut}\ndate 2027-04-14\n{any_cut}"])
+  expect tally.datings() == ["Tern {date}", "Tern 2027-04-14"]
+}
+
+test "a sound entry that mentions a date only ends it if it's refused for want of a boat" {
+  cut = "rope Update 0-5m wet 4kg"
+  expect read_files(["date 2027-04-12\nboat Tern\n{cut}\n{any_cut}"]).datings()
+    == ["Tern 2027-04-12", "Tern 2027-04-12"]
+  expect read_files(["date 2027-04-12\n{cut}\nboat Tern\n{any_cut}"]).datings() == ["Tern undated"]
+}

@@ -66,6 +66,9 @@ pub fn Words.demand(edit self, wanted: Str) -> Word {
   @next() else fail Mistake { column: @end_column, reason: "expected {wanted}, but the line ends" }
 }
 
+// `keyword` may be a part of a word, as when files are joined and the first has no final line end.
+pub fn Words.mentions(self, keyword: Str) -> Bool { @all.any(word => word.lower.contains(keyword)) }
+
 pub fn Word.mistake(self, reason: Str) -> Mistake { Mistake { column: @column, reason } }
 
 pub fn Word.unexpected(self, wanted: Str) -> Mistake {
