@@ -18,3 +18,13 @@ pub fn parse(text: Str) -> Date? {
   written = try time.Date.parse(text)
   Date { day: try Day.of(written.day_number() - first_day) }
 }
+
+// Whether any part of `text` is written like a date, even one that isn't a real day.
+pub fn has_form(text: [u8]) -> Bool {
+  form = "0000-00-00"
+  any start in 0..text.size - form.size + 1 {
+    every i in 0..form.size {
+      if form[i] == '-' { text[start + i] == '-' } else { text[start + i].is_digit() }
+    }
+  }
+}

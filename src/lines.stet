@@ -23,12 +23,13 @@ pub fn read(line: Words, tolerance: Tolerance) -> Line {
   // Only a line with no words is skipped.
   claim (result is :blank) == line.all.is_empty()
 
-  // A line only names a boat if it says so, and has no figures that would go missing.
+  // A line only names a boat if it says so, and has no figures or date that would go missing.
   claim if result is :boat(name) {
     line.all[0].lower == "boat"
       and name == Name(:boat, boat_on(line))
       and name.text == line.all[1..].map(word => word.text).join(" ")
       and every i in 1..line.all.size { not notation.has_figure(line.all, i) }
+      and every i in 1..line.all.size { not dates.has_form(line.all[i].text) }
   }
 
   // A line gives a date exactly when it's "date" and that date, and can be read.

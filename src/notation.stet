@@ -34,11 +34,16 @@ pub data Figures {
 pub data WrittenEntry { rope: Text, span: Span, figures: Figures, columns: Map<Field, Int> }
 
 // Reads what follows the word "boat". A name may have any number of words, so care is needed that
-// an entry on the same line doesn't vanish into it.
+// an entry or a date on the same line doesn't vanish into it.
 pub fn read_boat(edit line: Words) -> Text {
   // Nothing that an entry could have as its span, a weight or a percentage is taken for a name.
   claim if succeeds {
     every i in old line.at..line.all.size { not has_figure(line.all, i) }
+  }
+
+  // Nor is anything that's written like a date.
+  claim if succeeds {
+    every i in old line.at..line.all.size { not dates.has_form(line.all[i].text) }
   }
 
   // The name is all of the rest of the line.
@@ -51,6 +56,7 @@ pub fn read_boat(edit line: Words) -> Text {
   loop {
     invariant parts == line.all[first..line.at].map(word => word.text)
     invariant every i in first..line.at { not has_figure(line.all, i) }
+    invariant every i in first..line.at { not dates.has_form(line.all[i].text) }
 
     at = line.at
     word = read_name(edit line, "the boat's name")
@@ -59,6 +65,7 @@ pub fn read_boat(edit line: Words) -> Text {
       fail word.mistake("an entry needs a line of its own")
     }
 
+    if dates.has_form(word.text) { fail word.mistake("a date needs a line of its own") }
     if is_figure(line.all, at) {
       fail word.mistake("a boat's name can't hold a span or a weight; start a line with \"rope\"")
     }

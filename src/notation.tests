@@ -47,6 +47,26 @@ test "a boat's name may have numbers, and words of the notation" {
   expect boat("boat {name}") == name
 }
 
+test "a date isn't taken for a part of a boat's name, even if it's no real day" {
+  (text, column) = each(
+    ("boat Skua 2027-04-12", 11),
+    ("boat 2027-04-12 Skua", 6),
+    ("boat Skua date 2027-04-12", 16),
+    ("boat Skua (2027-04-12)", 11),
+    ("boat Skua 2027-04-12T06:00", 11),
+    ("boat Tødler,2027-04-12", 6),
+    ("boat Skua 1999-13-45", 11),
+    ("boat Skua 12027-04-123", 11),
+  )
+
+  expect boat(text) fails Mistake { column, reason: "a date needs a line of its own" }
+}
+
+test "a name that only comes close to a date is a name" {
+  name = each("Skua 2027", "Skua 2027-04", "Skua 2027-4-12", "Skua 027-04-12", "Skua 2027-04-1x")
+  expect boat("boat {name} # 2027-04-12") == name
+}
+
 test "an entry is read whatever its order, case and spacing" {
   read = entry(
     each(
