@@ -8,7 +8,7 @@ import ./report
 import ./tally { Tally }
 import ./totals
 
-// Totals seaweed harvest tallies by rope and by boat. With no FILE, it reads standard input.
+// Totals seaweed harvest tallies by rope, boat and date. With no FILE, it reads standard input.
 // A tally names a boat, may give a date, and then has a line for each span that was cut:
 //
 //   boat Sea Otter

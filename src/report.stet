@@ -19,9 +19,10 @@ pub fn write(harvest: Harvest, refusals: [Refusal], tolerance: Tolerance) -> Tex
 
   if harvest.counted.is_empty() { return report }
   for grouping in Grouping.all {
+    if grouping is :date and harvest.counted.all(entry => entry.date is none) { continue }
     breakdown = totals.breakdown(harvest.counted, grouping)
     for basis in Basis.all {
-      var rows = breakdown.rows.map(named => row(named.name.text, named.totals.on(basis)))
+      var rows = breakdown.rows.map(group => row(group.label.text(), group.totals.on(basis)))
       rows.push(row("All {grouping.name}s", breakdown.all.on(basis)))
       report.add("\n{titled_table(rows, grouping, basis)}")
     }

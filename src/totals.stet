@@ -1,6 +1,7 @@
-// Adds up entries by rope and by boat, on one basis at a time.
+// Adds up entries by rope, by boat and by date, on one basis at a time.
 part proofs/totals
 
+import ./dates { Date }
 import ./names { Name }
 import ./reconcile { Amount }
 import ./tally { Entry }
@@ -17,12 +18,16 @@ pub data Total {
   spoiled: Kg = 0,
 }
 
-pub type Grouping = rope | boat
+pub type Grouping = rope | boat | date
+
+// What a row is for. Labels with the same key share a row.
+pub type Label = name(Name) | date(Date?)
+type RowKey = name(Text) | date(Date?)
 
 pub data Totals { wet: Total, drained: Total }
-pub data Row { name: Name, totals: Totals }
+pub data Row { label: Label, totals: Totals }
 
-// A row for each rope or each boat, in order of name, and the line for all of them.
+// A row for each rope, each boat or each date, in order, and the line for all of them.
 pub data Breakdown { rows: List<Row>, all: Totals }
 
 pub data TooLarge {}
@@ -35,8 +40,8 @@ pub fn Totals.on(self, basis: Basis) -> Total {
 }
 
 pub fn breakdown(entries: [Entry], grouping: Grouping) -> Breakdown {
-  // Each entry is in exactly one row, which is the total of the entries with its name, and spells
-  // that name as the first of them does.
+  // Each entry is in exactly one row, which is the total of the entries with its name or date, and
+  // spells a name as the first of them does.
   claim if succeeds { are_rows_of(result.rows, entries, grouping) }
 
   // The last line is the total of every entry, and each column of the rows adds up to it.
@@ -56,7 +61,7 @@ pub fn breakdown(entries: [Entry], grouping: Grouping) -> Breakdown {
   }
 
   var rows = rows_of(entries, grouping)
-  rows.sort_by(row => (natural_order(row.name.key), row.name.key[..]))
+  rows.sort_by(row => row.label.order())
   prove every basis: Basis {
     every column: Column {
       rows.sum(row => cell(row.totals.on(basis), column))
@@ -75,7 +80,7 @@ fn rows_of(entries: [Entry], grouping: Grouping) -> List<Row> {
     is_too_large(entries, :wet) or is_too_large(entries, :drained)
   }
 
-  groups = entries.group_by(entry => grouping.name_in(entry).key)
+  groups = entries.group_by(entry => grouping.label_of(entry).key())
   prove every key, members in groups {
     members == entries.filter(entry => key_in(entry, grouping) == key)
   }
@@ -86,12 +91,12 @@ fn rows_of(entries: [Entry], grouping: Grouping) -> List<Row> {
   for _, members in groups {
     invariant rows.size <= pairs.size
     invariant every i in 0..rows.size {
-      rows[i].name.key == pairs[i].key and are_totals(rows[i].totals, pairs[i].value)
+      rows[i].label.key() == pairs[i].key and are_totals(rows[i].totals, pairs[i].value)
     }
 
     // A row can only overflow if the last line would.
     proof row_is_no_larger(members, entries, grouping)
-    rows.push(Row { name: grouping.name_in(members[0]), totals: totals_of(members) })
+    rows.push(Row { label: grouping.label_of(members[0]), totals: totals_of(members) })
   }
 
   rows
@@ -136,10 +141,35 @@ fn Total.add(edit self, amount: Amount, length: Metres) {
   @spoiled += amount.spoiled
 }
 
-fn Grouping.name_in(self, entry: Entry) -> Name {
+fn Grouping.label_of(self, entry: Entry) -> Label {
   match self {
-    :rope => entry.rope
-    :boat => entry.boat
+    :rope => :name(entry.rope)
+    :boat => :name(entry.boat)
+    :date => :date(entry.date)
+  }
+}
+
+fn Label.key(self) -> RowKey {
+  match self {
+    :name(name) => :name(name.key)
+    :date(date) => :date(date)
+  }
+}
+
+pub Label is Shown {
+  fn text(self) -> Text {
+    match self {
+      :name(name) => name.text
+      :date(date) => date?.text() else "Undated"
+    }
+  }
+}
+
+// A sort key. Undated entries come after every day.
+fn Label.order(self) -> (List<(Int, List<u8>)>, Str, Int) {
+  match self {
+    :name(name) => (natural_order(name.key), name.key, 0)
+    :date(date) => ([], "", date?.day else dates.day_count)
   }
 }
 
@@ -156,19 +186,27 @@ fn natural_order(name: Str) -> List<(Int, List<u8>)> {
 // The rest of this file defines the terms of the claims.
 
 spec fn are_rows_of(rows: [Row], entries: [Entry], grouping: Grouping) -> Bool {
-  entries.all(entry => rows.count(row => row.name.key == key_in(entry, grouping)) == 1)
+  entries.all(entry => rows.count(row => row.label.key() == key_in(entry, grouping)) == 1)
     and rows.all(row => is_row_of(row, entries, grouping))
 }
 
 spec fn is_row_of(row: Row, entries: [Entry], grouping: Grouping) -> Bool {
-  members = entries.filter(entry => key_in(entry, grouping) == row.name.key)
+  members = entries.filter(entry => key_in(entry, grouping) == row.label.key())
   members.size > 0
-    and row.name == (if grouping is :rope { members[0].rope } else { members[0].boat })
+    and row.label == match grouping {
+      :rope => Label.name(members[0].rope)
+      :boat => Label.name(members[0].boat)
+      :date => Label.date(members[0].date)
+    }
     and are_totals(row.totals, members)
 }
 
-spec fn key_in(entry: Entry, grouping: Grouping) -> Text {
-  if grouping is :rope { entry.rope.key } else { entry.boat.key }
+spec fn key_in(entry: Entry, grouping: Grouping) -> RowKey {
+  match grouping {
+    :rope => :name(entry.rope.key)
+    :boat => :name(entry.boat.key)
+    :date => :date(entry.date)
+  }
 }
 
 spec fn are_totals(totals: Totals, entries: [Entry]) -> Bool {

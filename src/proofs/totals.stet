@@ -17,8 +17,8 @@ proof fn rows_add_up(
 
 // If each entry has exactly one row, any sum over the entries can be taken row by row.
 proof fn sum_by_rows(rows: [Row], entries: [Entry], grouping: Grouping, f: fn(Entry) -> Int) {
-  require entries.all(entry => rows.count(row => row.name.key == key_in(entry, grouping)) == 1)
-  claim rows.sum(row => entries.filter(entry => key_in(entry, grouping) == row.name.key).sum(f))
+  require entries.all(entry => rows.count(row => row.label.key() == key_in(entry, grouping)) == 1)
+  claim rows.sum(row => entries.filter(entry => key_in(entry, grouping) == row.label.key()).sum(f))
     == entries.sum(f)
 
   if entries.last() is some(last) {
@@ -36,10 +36,10 @@ proof fn one_more_entry(
   f: fn(Entry) -> Int,
 ) {
   claim rows.sum(
-    row => (before + [last]).filter(entry => key_in(entry, grouping) == row.name.key).sum(f)
+    row => (before + [last]).filter(entry => key_in(entry, grouping) == row.label.key()).sum(f)
   )
-    == rows.sum(row => before.filter(entry => key_in(entry, grouping) == row.name.key).sum(f))
-      + f(last) * rows.count(row => row.name.key == key_in(last, grouping))
+    == rows.sum(row => before.filter(entry => key_in(entry, grouping) == row.label.key()).sum(f))
+      + f(last) * rows.count(row => row.label.key() == key_in(last, grouping))
 }
 
 proof fn row_is_no_larger(members: [Entry], entries: [Entry], grouping: Grouping) {
