@@ -7,6 +7,9 @@ pub const day_count = 36_525
 pub data Date { day: Day }
 pub type Day = Int where 0 <= it < day_count
 
+// A length of time.
+pub type Days = Int where it >= 1
+
 const first_day = 10_957  // This is 2000-01-01, in the days since 1970 that std counts.
 
 pub Date is Shown {
@@ -27,4 +30,12 @@ pub fn has_form(text: [u8]) -> Bool {
       if form[i] == '-' { text[start + i] == '-' } else { text[start + i].is_digit() }
     }
   }
+}
+
+// Whether there's a gap to keep, and both dates are known and at least that far apart.
+pub spec fn are_apart(a: Date?, b: Date?, gap: Days?) -> Bool {
+  a is some(first)
+    and b is some(second)
+    and gap is some(days)
+    and (first.day + days <= second.day or second.day + days <= first.day)
 }
