@@ -2,6 +2,7 @@
 import cli
 import io
 import printf
+import ./dates { Days }
 import ./overlaps
 import ./reconcile { Tolerance }
 import ./report
@@ -17,9 +18,12 @@ import ./totals
 data Options {
   files: List<cli.File>,
   tolerance: Tolerance = 0.5,  // how many percentage points a stated loss may be off by
+  regrowth: Days?,             // how many days after a cut the same span may be cut again
 }
 
-Options is cli.Cli { files as "FILE", tolerance as "-t --tolerance POINTS" }
+Options is cli.Cli {
+  files as "FILE", tolerance as "-t --tolerance POINTS", regrowth as "--regrowth DAYS"
+}
 
 const entries_left_out: u8 = 1
 const no_report: u8 = 2
@@ -42,8 +46,10 @@ fn main() -> u8 {
     return io.report(no_report, "longline: {e}")
   }
 
-  harvest = overlaps.separate(entries)
-  text = report.write(harvest, refusals, options.tolerance) catch totals.TooLarge(_) {
+  harvest = overlaps.separate(entries, options.regrowth)
+  text = report.write(
+    harvest, refusals, options.tolerance, options.regrowth,
+  ) catch totals.TooLarge(_) {
     return io.report(no_report, "longline: the figures are too large to add up")
   }
 

@@ -36,6 +36,21 @@ test "the user sets the tolerance" with scenarios {
   })
 }
 
+test "a bad value for an option gives no report, and names the option" with scenarios {
+  (arguments, option) = each(
+    ("--regrowth 0", "--regrowth"),
+    ("--regrowth -1", "--regrowth"),
+    ("--regrowth 1.5", "--regrowth"),
+    ("--regrowth", "--regrowth"),
+  )
+
+  with_tool(() => {
+    run = run_command(arguments, input: "boat Tern\ndate 2027-04-15\nrope A1 0-50m wet 400kg\n")
+    expect (run.exit_code, run.stdout) == (2, "")
+    expect run.stderr.contains(option)
+  })
+}
+
 test "a file that's named twice doesn't count twice" with scenarios {
   with_tool(() => {
     expect run_command("tern.tally tern.tally").stdout
@@ -459,6 +474,84 @@ test "a bad date line is refused, and leaves the entries below it undated" with 
     """
 
   expect_report([("tern.tally", tern_tally)], 1, report)
+}
+
+test "a second cut counts after the regrowth time" with scenarios {
+  tern_tally = """
+    boat Tern
+    date 2027-04-11
+    rope A1 0-50m wet 400kg drained 340kg
+    date 2027-04-12
+    rope A1 50-100m wet 450kg loss 20% of wet
+    date 2027-05-11
+    rope A1 0-50m wet 250kg spoiled 10% of wet
+    """
+
+  skua_tally = """
+    date 2027-04-18  # neap tide
+    boat Skua
+    rope A2 0-100m drained 700kg
+    date 2027-04-19
+    rope B1 0-80m wet 1.2t
+    """
+
+  report = """
+    Entries: 5 counted, 0 refused, 0 overlapping
+    Tolerance for losses, in percentage points: 0.5
+    Regrowth, in days: 30
+
+    Wet weight by rope
+    Rope       Entries  Length m     Wet kg  Worked out kg  Spoiled kg
+    A1          3 of 3   150.000  1,100.000          0.000      25.000
+    A2          0 of 1         -          -              -           -
+    B1          1 of 1    80.000  1,200.000          0.000       0.000
+    All ropes   4 of 5   230.000  2,300.000          0.000      25.000
+
+    Drained weight by rope
+    Rope       Entries  Length m  Drained kg  Worked out kg  Spoiled kg
+    A1          2 of 3   100.000     700.000        360.000       0.000
+    A2          1 of 1   100.000     700.000          0.000       0.000
+    B1          0 of 1         -           -              -           -
+    All ropes   3 of 5   200.000   1,400.000        360.000       0.000
+
+    Wet weight by boat
+    Boat       Entries  Length m     Wet kg  Worked out kg  Spoiled kg
+    Skua        1 of 2    80.000  1,200.000          0.000       0.000
+    Tern        3 of 3   150.000  1,100.000          0.000      25.000
+    All boats   4 of 5   230.000  2,300.000          0.000      25.000
+
+    Drained weight by boat
+    Boat       Entries  Length m  Drained kg  Worked out kg  Spoiled kg
+    Skua        1 of 2   100.000     700.000          0.000       0.000
+    Tern        2 of 3   100.000     700.000        360.000       0.000
+    All boats   3 of 5   200.000   1,400.000        360.000       0.000
+
+    Wet weight by date
+    Date        Entries  Length m     Wet kg  Worked out kg  Spoiled kg
+    2027-04-11   1 of 1    50.000    400.000          0.000       0.000
+    2027-04-12   1 of 1    50.000    450.000          0.000       0.000
+    2027-04-18   0 of 1         -          -              -           -
+    2027-04-19   1 of 1    80.000  1,200.000          0.000       0.000
+    2027-05-11   1 of 1    50.000    250.000          0.000      25.000
+    All dates    4 of 5   230.000  2,300.000          0.000      25.000
+
+    Drained weight by date
+    Date        Entries  Length m  Drained kg  Worked out kg  Spoiled kg
+    2027-04-11   1 of 1    50.000     340.000          0.000       0.000
+    2027-04-12   1 of 1    50.000     360.000        360.000       0.000
+    2027-04-18   1 of 1   100.000     700.000          0.000       0.000
+    2027-04-19   0 of 1         -           -              -           -
+    2027-05-11   0 of 1         -           -              -           -
+    All dates    3 of 5   200.000   1,400.000        360.000       0.000
+
+    """
+
+  expect_report(
+    [("tern.tally", tern_tally), ("skua.tally", skua_tally)],
+    0,
+    report,
+    "--regrowth 30",
+  )
 }
 
 // The rest of this file compares whole runs with a plain model, on tallies of several files that

@@ -1,15 +1,17 @@
 // Writes the bookkeeper's report. Wet and drained weights never share a table, so that no column or
 // row invites adding them.
 import unicode
+import ./dates { Days }
 import ./overlaps { Harvest, Overlap }
 import ./reconcile { Tolerance }
 import ./tally { Entry, Refusal }
 import ./totals { Grouping, Total }
 import ./units { Basis }
 
-pub fn write(harvest: Harvest, refusals: [Refusal], tolerance: Tolerance) -> Text {
+pub fn write(harvest: Harvest, refusals: [Refusal], tolerance: Tolerance, regrowth: Days?) -> Text {
   var report = "Entries: {summary(harvest, refusals)}\n"
   report.add("Tolerance for losses, in percentage points: {units.short(tolerance)}\n")
+  if regrowth is some(days) { report.add("Regrowth, in days: {days}\n") }
 
   if not refusals.is_empty() { report.add("\nRefused, and not in the totals\n") }
   for refusal in refusals { report.add("{refusal.place}: {refusal.reason}\n") }
