@@ -12,8 +12,16 @@ pub type Days = Int where it >= 1
 
 const first_day = 10_957  // This is 2000-01-01, in the days since 1970 that std counts.
 
+pub Date is Ordered
+
 pub Date is Shown {
   fn text(self) -> Text { time.Date.from_day_number(first_day + @day).text() }
+}
+
+pub Date is FromText {
+  misfit = "has to be a date such as 2027-04-12, in the years 2000 to 2099"
+
+  fn read(text: Str) -> Date? { parse(text) }
 }
 
 // Reads a real day that's written like 2027-04-12, and no other form.

@@ -2,8 +2,8 @@
 import cli
 import io
 import printf
-import ./dates { Days }
-import ./overlaps
+import ./dates { Date, Days }
+import ./periods { Period }
 import ./reconcile { Tolerance }
 import ./report
 import ./tally { Tally }
@@ -19,10 +19,23 @@ data Options {
   files: List<cli.File>,
   tolerance: Tolerance = 0.5,  // how many percentage points a stated loss may be off by
   regrowth: Days?,             // how many days after a cut the same span may be cut again
+  first_day: Date?,            // total only the entries of this day and later, such as 2027-04-12
+  last_day: Date?,             // total only the entries of this day and earlier
 }
+  where not (first_day is some(first) and last_day is some(last) and first > last),
+    "--from is after --to"
 
 Options is cli.Cli {
-  files as "FILE", tolerance as "-t --tolerance POINTS", regrowth as "--regrowth DAYS"
+  files as "FILE",
+  tolerance as "-t --tolerance POINTS",
+  regrowth as "--regrowth DAYS",
+  first_day as "--from DATE",
+  last_day as "--to DATE"
+}
+
+fn Options.period(self) -> Period? {
+  if @first_day is none and @last_day is none { return none }
+  Period { first: @first_day, last: @last_day }
 }
 
 const entries_left_out: u8 = 1
@@ -42,13 +55,12 @@ fn read_tallies(options: Options) -> Tally {
 
 fn main() -> u8 {
   options = cli.read<Options>("longline") catch e { return cli.report(e) }
-  Tally { entries, refusals } = read_tallies(options) catch e {
-    return io.report(no_report, "longline: {e}")
-  }
+  all = read_tallies(options) catch e { return io.report(no_report, "longline: {e}") }
 
-  harvest = overlaps.separate(entries, options.regrowth)
+  period = options.period()
+  outcome = periods.settle(all, options.regrowth, period)
   text = report.write(
-    harvest, refusals, options.tolerance, options.regrowth,
+    outcome, options.tolerance, options.regrowth, period,
   ) catch totals.TooLarge(_) {
     return io.report(no_report, "longline: the figures are too large to add up")
   }
@@ -57,7 +69,7 @@ fn main() -> u8 {
     return io.report(output_lost, "longline: the report is incomplete: {e}")
   }
 
-  if refusals.is_empty() and harvest.held_out.is_empty() { return 0 }
-  io.print_error("longline: some entries were left out: {report.summary(harvest, refusals)}")
+  if outcome.refusals.is_empty() and outcome.held_out.is_empty() { return 0 }
+  io.print_error("longline: some entries were left out: {report.summary(outcome, period)}")
   entries_left_out
 }

@@ -2,27 +2,29 @@
 // row invites adding them.
 import unicode
 import ./dates { Days }
-import ./overlaps { Harvest, Overlap }
+import ./overlaps { Overlap }
+import ./periods { Outcome, Period }
 import ./reconcile { Tolerance }
-import ./tally { Entry, Refusal }
+import ./tally { Entry }
 import ./totals { Grouping, Total }
 import ./units { Basis }
 
-pub fn write(harvest: Harvest, refusals: [Refusal], tolerance: Tolerance, regrowth: Days?) -> Text {
-  var report = "Entries: {summary(harvest, refusals)}\n"
+pub fn write(outcome: Outcome, tolerance: Tolerance, regrowth: Days?, period: Period?) -> Text {
+  var report = "Entries: {summary(outcome, period)}\n"
   report.add("Tolerance for losses, in percentage points: {units.short(tolerance)}\n")
   if regrowth is some(days) { report.add("Regrowth, in days: {days}\n") }
+  if period is some(days) { report.add("Period:{ends_of(days)}\n") }
 
-  if not refusals.is_empty() { report.add("\nRefused, and not in the totals\n") }
-  for refusal in refusals { report.add("{refusal.place}: {refusal.reason}\n") }
+  if not outcome.refusals.is_empty() { report.add("\nRefused, and not in the totals\n") }
+  for refusal in outcome.refusals { report.add("{refusal.place}: {refusal.reason}\n") }
 
-  if not harvest.held_out.is_empty() { report.add("\nOverlapping, and not in the totals\n") }
-  for overlap in harvest.held_out { report.add("{describe(overlap)}\n") }
+  if not outcome.held_out.is_empty() { report.add("\nOverlapping, and not in the totals\n") }
+  for overlap in outcome.held_out { report.add("{describe(overlap)}\n") }
 
-  if harvest.counted.is_empty() { return report }
+  if outcome.counted.is_empty() { return report }
   for grouping in Grouping.all {
-    if grouping is :date and harvest.counted.all(entry => entry.date is none) { continue }
-    breakdown = totals.breakdown(harvest.counted, grouping)
+    if grouping is :date and outcome.counted.all(entry => entry.date is none) { continue }
+    breakdown = totals.breakdown(outcome.counted, grouping)
     for basis in Basis.all {
       var rows = breakdown.rows.map(group => row(group.label.text(), group.totals.on(basis)))
       rows.push(row("All {grouping.name}s", breakdown.all.on(basis)))
@@ -33,8 +35,15 @@ pub fn write(harvest: Harvest, refusals: [Refusal], tolerance: Tolerance, regrow
   report
 }
 
-pub fn summary(harvest: Harvest, refusals: [Refusal]) -> Text {
-  "{harvest.counted.size} counted, {refusals.size} refused, {harvest.held_out.size} overlapping"
+pub fn summary(outcome: Outcome, period: Period?) -> Text {
+  outside = if period is none { "" } else { ", {outcome.outside} outside the period" }
+  "{outcome.counted.size} counted, {outcome.refusals.size} refused, "
+    + "{outcome.held_out.size} overlapping{outside}"
+}
+
+fn ends_of(period: Period) -> Text {
+  (period.first.map(date => " from {date}") else "")
+    + (period.last.map(date => " to {date}") else "")
 }
 
 fn describe(overlap: Overlap) -> Text {

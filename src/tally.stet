@@ -6,7 +6,8 @@ import ./notation { Span }
 import ./reconcile { Crop, Tolerance }
 import ./words { Mistake, Words }
 
-pub data Place { file: Text, line: Int, column: Int }
+// `file_index` is how many files were read before this one, which may have had the same name.
+pub data Place { file: Text, file_index: Int, line: Int, column: Int }
 
 pub Place is Shown {
   fn text(self) -> Text { "{@file}:{@line}:{@column}" }
@@ -16,19 +17,22 @@ pub data Entry { place: Place, boat: Name, date: Date?, rope: Name, span: Span, 
 pub data Refusal { place: Place, reason: Text }
 
 // Both lists are in the order of the files and their lines.
-pub data Tally { entries: List<Entry> = [], refusals: List<Refusal> = [] }
+pub data Tally { entries: List<Entry> = [], refusals: List<Refusal> = [], file_count: Int = 0 }
 
 // Whose entries are being read.
 type Boat = not_named | named(Name) | in_doubt(since_line: Int)
 
 pub fn Tally.add_file(edit self, file: Str, contents: [u8], tolerance: Tolerance) {
   // Earlier files lose nothing, and have no say in this one's boats or dates.
-  claim @entries == old @entries + credit(file, lines_in(contents, tolerance)).entries
-  claim @refusals == old @refusals + credit(file, lines_in(contents, tolerance)).refusals
+  claim @entries
+    == old @entries + credit(file, old @file_count, lines_in(contents, tolerance)).entries
+  claim @refusals
+    == old @refusals + credit(file, old @file_count, lines_in(contents, tolerance)).refusals
 
-  Tally { entries, refusals } = credit(file, lines_in(contents, tolerance))
+  Tally { entries, refusals, .. } = credit(file, @file_count, lines_in(contents, tolerance))
   @entries.append(entries)
   @refusals.append(refusals)
+  @file_count += 1
 }
 
 // Files that were joined together can have a byte-order mark on any line.
@@ -61,7 +65,7 @@ fn with_plain_line_ends(contents: [u8]) -> Text {
 }
 
 // Gives each cut in one file to its boat and its date.
-fn credit(file: Str, take all: List<Line>) -> Tally {
+fn credit(file: Str, file_index: Int, take all: List<Line>) -> Tally {
   // Nothing goes missing. Each line but a blank one, a boat's or a date's is one entry or one
   // refusal.
   claim every i in 0..(old all).size { mentions(result, i + 1) == due((old all)[i]) }
@@ -93,7 +97,7 @@ fn credit(file: Str, take all: List<Line>) -> Tally {
       :date(day) => date = day
       :cut(cut) => {
         if boat is not :named(_) and cut.mentions_date() { date = none }
-        place = Place { file, line: number, column: cut.column }
+        place = Place { file, file_index, line: number, column: cut.column }
         match boat {
           :named(name) => {
             Cut { rope, span, crop, .. } = take cut
@@ -106,13 +110,13 @@ fn credit(file: Str, take all: List<Line>) -> Tally {
           }
         }
       }
-      :bad_cut(mistake) => tally.refusals.push(refusal_of(file, number, mistake))
+      :bad_cut(mistake) => tally.refusals.push(refusal_of(file, file_index, number, mistake))
       :maybe_date(mistake) => {
-        tally.refusals.push(refusal_of(file, number, mistake))
+        tally.refusals.push(refusal_of(file, file_index, number, mistake))
         date = none
       }
       :maybe_boat(mistake) => {
-        tally.refusals.push(refusal_of(file, number, mistake))
+        tally.refusals.push(refusal_of(file, file_index, number, mistake))
         boat = :in_doubt(number)
         date = none
       }
@@ -124,8 +128,11 @@ fn credit(file: Str, take all: List<Line>) -> Tally {
 
 const no_boat_yet = `no boat is named yet; put a line such as "boat Tern" above this one`
 
-fn refusal_of(file: Str, line: Int, mistake: Mistake) -> Refusal {
-  Refusal { place: Place { file, line, column: mistake.column }, reason: mistake.reason }
+fn refusal_of(file: Str, file_index: Int, line: Int, mistake: Mistake) -> Refusal {
+  Refusal {
+    place: Place { file, file_index, line, column: mistake.column },
+    reason: mistake.reason,
+  }
 }
 
 // The rest of this file defines the terms of the claims.
