@@ -26,3 +26,26 @@ awk -v n=$entries 'BEGIN { print "boat Tern"; for (i = 0; i < n; i++) print "rop
   "$PROGRAM" > out 2> err || code=$?
 [ $code = 1 ]
 [ "$(grep -c ' overlaps ' out)" = $entries ]
+
+# A season of 300,000 entries: 30,000 spans, each cut ten times, a month apart.
+awk 'BEGIN {
+  print "boat Tern"
+  for (month = 1; month <= 10; month++) for (i = 0; i < 30000; i++) {
+    if (i % 1500 == 0) printf "date 2027-%02d-%02d\n", month, i / 1500 + 1
+    print "rope R" i % 300 " " int(i / 300) "-" int(i / 300) + 1 "m wet 10kg"
+  }
+}' | "$PROGRAM" --regrowth 28 --from 2027-04-12 --to 2027-04-18 > out
+grep -q '^Entries: 10500 counted, 0 refused, 0 overlapping, 289500 outside the period$' out
+grep -Eq '^All dates +10500 of 10500 +10,500.000 +105,000.000 ' out
+
+# One span is cut over and over for a century, and each cut is near thousands of other days.
+code=0
+awk -v n=$entries 'BEGIN {
+  print "boat Tern"
+  for (i = 0; i < n; i++) {
+    printf "date %d-%02d-%02d\n", 2000 + i % 100, int(i / 100) % 12 + 1, int(i / 1200) % 28 + 1
+    print "rope A 0-1m wet 1kg"
+  }
+}' | "$PROGRAM" --regrowth 15000 > out 2> err || code=$?
+[ $code = 1 ]
+[ "$(grep -c ' overlaps ' out)" = $entries ]
