@@ -134,12 +134,21 @@ fn earlier_partners(entries: [Entry], regrowth: Days?) -> List<Size?> {
         and seen.added[i].value.end == entries[i].span.end
         and seen.added[i].value.negated_index == -i
         and seen.added[i].value.rope <= rope
-        and (seen.added[i].value.rope == rope) == (entries[i].rope.key == entries[rope].rope.key)
+        and (seen.added[i].value.rope == rope) == (rope <= i)
+    }
+
+    invariant every i in 0..at {
+      (rope <= i) == (entries[i].rope.key == entries[rope].rope.key)
     }
 
     invariant every i in 0..at { is_partner(partners[i], entries, i, 0, i, regrowth) }
 
-    if entry.rope.key != entries[rope].rope.key { rope = at }
+    if entry.rope.key != entries[rope].rope.key {
+      prove entries[rope].rope.key < entry.rope.key
+      prove every i in 0..at { entries[i].rope.key <= entries[rope].rope.key }
+      rope = at
+    }
+
     partners[at] = if seen.greatest_near(entry.date, regrowth) is some(furthest)
         and furthest.rope == rope
         and entry.span.start < furthest.end {

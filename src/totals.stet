@@ -94,6 +94,8 @@ fn rows_of(entries: [Entry], grouping: Grouping) -> List<Row> {
       rows[i].label.key() == pairs[i].key and are_totals(rows[i].totals, pairs[i].value)
     }
 
+    invariant every row in rows { is_row_of(row, entries, grouping) }
+
     // A row can only overflow if the last line would.
     proof row_is_no_larger(members, entries, grouping)
     rows.push(Row { label: grouping.label_of(members[0]), totals: totals_of(members) })
@@ -193,12 +195,16 @@ spec fn are_rows_of(rows: [Row], entries: [Entry], grouping: Grouping) -> Bool {
 spec fn is_row_of(row: Row, entries: [Entry], grouping: Grouping) -> Bool {
   members = entries.filter(entry => key_in(entry, grouping) == row.label.key())
   members.size > 0
-    and row.label == match grouping {
-      :rope => Label.name(members[0].rope)
-      :boat => Label.name(members[0].boat)
-      :date => Label.date(members[0].date)
-    }
+    and row.label == label_in(members[0], grouping)
     and are_totals(row.totals, members)
+}
+
+spec fn label_in(entry: Entry, grouping: Grouping) -> Label {
+  match grouping {
+    :rope => :name(entry.rope)
+    :boat => :name(entry.boat)
+    :date => :date(entry.date)
+  }
 }
 
 spec fn key_in(entry: Entry, grouping: Grouping) -> RowKey {
