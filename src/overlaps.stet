@@ -53,6 +53,8 @@ pub fn separate(take entries: List<Entry>, regrowth: Days?) -> Harvest {
   var counted = List<Entry>(), held_out = List<Overlap>()
   for index, entry in entries {
     invariant is_permutation(counted + held_out.map(held => held.entry), entries[..index])
+
+    // What's counted so far overlaps nothing that's still to come, and so stays apart.
     invariant every done in counted {
       every later in index..entries.size { not overlap(done, entries[later], regrowth) }
     }
@@ -141,14 +143,10 @@ fn earlier_partners(entries: [Entry], regrowth: Days?) -> List<Size?> {
       (rope <= i) == (entries[i].rope.key == entries[rope].rope.key)
     }
 
+    // A partner, once it's found or ruled out, is never looked at again.
     invariant every i in 0..at { is_partner(partners[i], entries, i, 0, i, regrowth) }
 
-    if entry.rope.key != entries[rope].rope.key {
-      prove entries[rope].rope.key < entry.rope.key
-      prove every i in 0..at { entries[i].rope.key <= entries[rope].rope.key }
-      rope = at
-    }
-
+    if entry.rope.key != entries[rope].rope.key { rope = at }
     partners[at] = if seen.greatest_near(entry.date, regrowth) is some(furthest)
         and furthest.rope == rope
         and entry.span.start < furthest.end {
