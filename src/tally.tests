@@ -419,3 +419,41 @@ test "a sound entry that mentions a date only ends it if it's refused for want o
     == ["Tern 2027-04-12", "Tern 2027-04-12"]
   expect read_files(["date 2027-04-12\n{cut}\nboat Tern\n{any_cut}"]).datings() == ["Tern undated"]
 }
+
+// The days differ by more than one slip, and each weight says whose it is.
+const two_days = """
+  date 2027-04-12
+  boat Tern
+  rope A1 0-5m wet 111kg
+  date 2028-05-23
+  rope B1 0-5m wet 222kg
+  boat Skua
+  date 2027-04-12
+  rope B2 0-5m wet 333kg
+  """
+
+test "no slip of one character leaves an entry with the date of the entries before it" {
+  for at in 0..two_days.size {
+    for slip in ["", " ", "\n", "x", "1", ":", "-", "%", "\u{200b}"] {
+      for rest in [two_days[at..], two_days[at + 1..]] {
+        text = two_days[..at] + slip + rest
+        for entry in read_files([text]).entries {
+          for (weight, other_day) in [(222, "2027-04-12"), (333, "2028-05-23")] {
+            is_misdated = entry.crop.wet?.weight == Kg(weight) and entry.date?.text() == other_day
+            expect (text, is_misdated) == (text, false)
+          }
+        }
+      }
+    }
+  }
+}
+
+test "dates have the limits that README.md gives" {
+  (line, dating) = each(
+    ("boat Skua 13/04/2027", "Skua 13/04/2027 2027-04-12"),
+    ("boat Skua # 2027-04-13", "Skua 2027-04-12"),
+    ("date 2027-12-04", "Tern 2027-12-04"),
+  )
+
+  expect read_files(["boat Tern\ndate 2027-04-12\n{line}\n{any_cut}"]).datings() == [dating]
+}
