@@ -1,27 +1,55 @@
 # longline
 
 Reads boat crews' seaweed harvest tallies, checks each entry's wet and drained weights against its
-stated loss, and totals the harvest by rope and by boat. It refuses a percentage that doesn't say
-which weight it's a share of, and holds out spans that overlap.
+stated loss, and totals the harvest by rope, by boat and by date. It refuses a percentage that
+doesn't say which weight it's a share of, and holds out spans that overlap.
 
     stet build                      # writes tmp/main
     tmp/main examples/tern.tally examples/sea-otter.tally
     tmp/main --tolerance 1 < examples/tern.tally
 
 The examples have mistakes on purpose, and [examples/report.txt](examples/report.txt) is their
-report. The exit code is 0 if every entry counted, 1 if some were left out, 2 if there's no report
-(a bad option, say, or a file that can't be read), and 3 if the report couldn't be written.
+report. The exit code is 0 if nothing was refused or overlaps, 1 if something was or does, 2 if
+there's no report (a bad option, say, or a file that can't be read), and 3 if the report couldn't be
+written.
+
+## A week's pay
+
+Name all of the season's files, and give the week and the time that a rope takes to regrow:
+
+    tmp/main --regrowth 30 --from 2027-04-12 --to 2027-04-18 season/*.tally
+
+The report begins like this, and its tables cover just that week:
+
+    Entries: 2 counted, 0 refused, 0 overlapping, 3 outside the period
+    Tolerance for losses, in percentage points: 0.5
+    Regrowth, in days: 30
+    Period: from 2027-04-12 to 2027-04-18
+
+- **`--regrowth DAYS`** lets two entries that share rope both count, if both are dated and they're
+  at least that many days apart. Otherwise, or without the option, they overlap.
+- **`--from` and `--to`** include their own days, and either may be given alone. Overlaps are found
+  first, among all the entries. Of those that would count, one that's dated outside the period is
+  neither totalled nor listed, and an undated one is refused.
+
+Refusals and overlaps are listed whatever their dates. With the same files, tolerance and regrowth,
+the weeks add up exactly to the period that spans them.
 
 ## Writing a tally
 
     # North site, morning tide
     boat Sea Otter
+    date 2027-04-12
     rope A1  0-50m    wet 400kg  drained 340kg  loss 15% of wet  spoiled 4% of drained
     rope A1  50-100m  wet 1.2t   loss 25% of drained
     rope B7  12.5-80m drained 560kg  # the wet weight wasn't taken
 
-A `boat` line names the boat for the entries below it in that file. An entry is `rope`, a one-word
-name, the span that was cut in metres, and then these in any order. It needs at least one weight.
+A `boat` line names the boat for the entries below it in that file, and a `date` line dates them,
+each until the next of its kind. A date is a real day from 2000 to 2099, in just that form. Entries
+with no date above them are undated. After a bad `boat` or `date` line, both have to be given again.
+
+An entry is `rope`, a one-word name, the span that was cut in metres, and then these in any order.
+It needs at least one weight.
 
 | Field | Meaning |
 |-|-|
@@ -49,10 +77,13 @@ other weight is worked out.
 First come the entries that aren't in the totals, each with its `file:line:column` and the reason.
 When entries overlap, all of them stay out until the tallies are corrected.
 
-Then wet and drained weights each get a table by rope and a table by boat. "3 of 4" means that
-three of the four counted entries have that weight, and the row covers only those. So the wet and
-drained tables may cover different entries, and their difference isn't the drainage loss. "Worked
-out" and "Spoiled" are parts of the weight beside them, and haven't been subtracted from it.
+Then wet and drained weights each get a table by rope and a table by boat. If any counted entry is
+dated, they get a table by date too, with a row for any that are `Undated`.
+
+"3 of 4" means that three of the four counted entries have that weight, and the row covers only
+those. So the wet and drained tables may cover different entries, and their difference isn't the
+drainage loss. "Worked out" and "Spoiled" are parts of the weight beside them, and haven't been
+subtracted from it.
 
 ## What it can't catch
 
@@ -63,11 +94,17 @@ There's no list of ropes or boats, so look down each table for a row that should
   two rows look the same, retype the name.
 - `boat Tern # B` names Tern, since the rest is a comment. Write `boat Tern B`.
 - Name tallies as separate files. Joining them, as `cat` does, can lose a `boat` line in a comment,
-  and its entries then go to the boat before.
+  and its entries then go to the boat before. It also gives an undated tally the date before it.
 - With three digits before it, a point always marks decimals. Write 120,000 kg as `120t`, since
   `120.000kg` is 120 kg.
 
-For now, one run is one harvest. Put a second cut of the same span in a run of its own.
+**A date that's mistyped as another real day isn't caught,** such as `2027-12-04` for `2027-04-12`.
+Its entries are paid in the wrong period, or in none that you run, and a span that was written twice
+can pass for a second cut. Now and then, run the season with no period, and look down its dates.
+- A date in a comment isn't read, and `boat Skua 13/04/2027` just names a boat. In both cases, the
+  entries below keep the date above.
+- Nothing records what was paid. A tally that comes in late or is corrected can change a week that
+  you've paid, so run that week again and compare.
 
 ## What's proved, and what's tested
 
@@ -89,27 +126,36 @@ Proved, for every input:
 - **Sound entries.** An entry is accepted exactly when it follows the notation, its figures keep the
   rules in NOTES.md and aren't too large to hold, and a boat is in force. Which characters a line or
   a rope's name may have is only tested.
-- **Nothing goes missing.** Each line that has words is a `boat` line, or else is exactly one entry
-  or one refusal, with its file and line. No well-written span, weight or percentage is taken for a
-  part of a boat's name. A badly written one can be, as NOTES.md shows.
+- **Nothing goes missing.** Each line that has words is a `boat` or `date` line, or else is exactly
+  one entry or one refusal, with its file and line. No well-written span, weight or percentage is
+  taken for a part of a boat's name. A badly written one can be, as NOTES.md shows.
 - **Boats.** An entry goes to the nearest `boat` line above it in its own file. It's refused for
   want of a boat just when there's none, or a line between them was refused and either doesn't start
   with `rope` or has `boat` in it. That a good `boat` line is accepted is only tested.
-- **Overlaps.** No two counted entries share any rope. Each accepted entry is either counted or held
-  out. It's held out exactly when it overlaps another accepted entry, and is paired with one that
-  it overlaps, never with itself.
+- **Dates.** An entry has the date of the nearest good `date` line above it in its own file. It's
+  undated just when there's none, or a line between them put the boat in doubt, or was refused and
+  has `date` in it. Which words are dates or look like one, and which day each is, is only tested.
+  So is finding `date` in an entry that's refused just for want of a boat.
+- **Overlaps.** No two counted entries share any rope, unless both are dated and at least the
+  regrowth time apart. That holds across runs for different periods too, on the same tallies with
+  the same tolerance and regrowth. An accepted entry is held out exactly when it overlaps another,
+  of any date, and is paired with one that it overlaps, never with itself.
+- **Periods.** An accepted entry that isn't held out counts if there's no period, or it's dated
+  within it. Otherwise it's refused if it's undated, or else adds one to the number outside. Two
+  back-to-back periods count just the entries of the period that spans them, once each.
 - **Totals.** Each counted entry is in exactly one rope's row and one boat's row, under the name
-  that one of the row's entries gave. Every column of a wet row is the sum of its entries' wet
-  figures alone, and likewise for drained. The rows add up to the last line, and there's a table
-  unless that line is too large to hold.
+  that one of the row's entries gave, and by date it's in its own date's row. Every column of a wet
+  row is the sum of its entries' wet figures alone, and likewise for drained. The rows add up to the
+  last line, and there's a table unless that line is too large to hold.
 
-The last two take two names for the same rope or boat if they have the same key. Which spellings
+The last three take two names for the same rope or boat if they have the same key. Which spellings
 share a key is only tested, and "What it can't catch" says where that can go wrong.
 
 Also only tested: splitting a file into lines and words, comments, the column and the wording of a
-refusal, the order of rows, passing each file and result from one step to the next, printing the
-report, and exit codes. Generated tallies are compared with two plain models, one for the figures,
-and one for whole runs on several files with damaged lines and mixed spellings. Another test
-makes a slip at every character of a small tally, and a script runs 200,000 entries.
+refusal, the order of rows and refusals, reading the options, passing each file and result from one
+step to the next, printing the report, and exit codes. Generated tallies are compared with two plain
+models, one for the figures, and one for whole runs on several files with dates, periods, damaged
+lines and mixed spellings. Other tests make a slip at every character of a small tally, and a script
+runs a season of 300,000 entries.
 
 Checked at run time: a total too large to hold (about 9 × 10¹⁵) stops the run with exit code 2.
