@@ -1,9 +1,9 @@
 # Notes
 
 ## Open questions
-- **Should a boat's name be refused for the word `date`, or for a date in another form?** Only the
-  form `2027-04-12` is refused. So `boat Skua date 13/04/2027` names a boat, and its entries keep
-  the date above.
+- **How should a boat be paid if some of its payable weights are wet and some drained?** Adding them
+  would break rule 3, and nothing says how to turn one into the other. So its line gives both sums,
+  as in `Tern: 400.000 kg wet and 340.000 kg drained`, and so does `All boats`.
 
 ## Rules that must always hold
 1. A percentage that doesn't say whether it's of the wet or the drained weight is never accepted.
@@ -21,6 +21,8 @@
 8. With the same tallies, tolerance and regrowth, back-to-back periods add up exactly to the period
    that spans them. No entry is paid twice, or dropped between them.
 9. An entry is never totalled under any date but the one in force at its line.
+10. Each counted entry is paid for exactly once, to its own boat, and no other entry is paid for.
+11. No spoiled weight is paid for.
 
 ## Other rules
 - `loss` and `spoiled` are the only percentages. Any other word is refused, so that a mistyped
@@ -52,7 +54,9 @@
   about the boat.
 - A date, in a tally or an option, is a real day from 2000 to 2099, written like `2027-04-12` in
   ASCII. Nothing but a comment may follow it on a `date` line.
-- A boat's name is refused if any part of a word has that form, real day or not.
+- A boat's name is refused if any part of a word has that form, real day or not. It's also
+  refused at a word that starts with a digit, of any script, if the word before is just `date`, in
+  any case.
 - Refusals are listed in the order that the files were named, and then by line.
 - There's no list of ropes or boats, and no stricter form for a boat's name or a comment than these
   rules give. So `boat Skua A2 0-50 400kgs`, which has no well-written figure, names a boat.
@@ -81,3 +85,8 @@
   comes before `O'Brien`.
 - A rope, a boat or a day with no counted entry has no row, and with none at all there are no
   tables.
+- An entry that gives spoilage, even 0%, is paid on the weight that it's a share of, less the
+  spoilage as the tables round it. Any other is paid on its drained weight, given or worked out, or
+  else on its wet weight.
+- `--pay` lists the boats as the tables by boat do, and then `All boats`. A line gives a wet or a
+  drained sum just if one of its entries is paid on that weight, even if it comes to `0.000`.
