@@ -47,6 +47,7 @@ the weeks add up exactly to the period that spans them.
 A `boat` line names the boat for the entries below it in that file, and a `date` line dates them,
 each until the next of its kind. A date is a real day from 2000 to 2099, in just that form. Entries
 with no date above them are undated. After a bad `boat` or `date` line, both have to be given again.
+In a boat's name, the word after `date` can't start with a digit, so write `boat Blind Date #2`.
 
 An entry is `rope`, a one-word name, the span that was cut in metres, and then these in any order.
 It needs at least one weight.
@@ -101,8 +102,10 @@ There's no list of ropes or boats, so look down each table for a row that should
 **A date that's mistyped as another real day isn't caught,** such as `2027-12-04` for `2027-04-12`.
 Its entries are paid in the wrong period, or in none that you run, and a span that was written twice
 can pass for a second cut. Now and then, run the season with no period, and look down its dates.
-- A date in a comment isn't read, and `boat Skua 13/04/2027` just names a boat. In both cases, the
-  entries below keep the date above.
+- A date in a boat's name is only refused if it's written like `2027-04-12`, or starts with a digit
+  and follows the word `date`. So `boat Skua 13/04/2027`, `boat Skua date: 13/04/2027` and
+  `boat Skua date April 13` each name a boat of its own, and the entries below keep the date above.
+  They also keep it after a date in a comment, which isn't read.
 - Nothing records what was paid. A tally that comes in late or is corrected can change a week that
   you've paid, so run that week again and compare.
 

@@ -114,6 +114,14 @@ fn expect_report(tallies: [(Str, Str)], exit_code: Int, report: Str, options: St
   })
 }
 
+fn expect_piped_report(input: Str, exit_code: Int, report: Str, options: Str = "") {
+  with_tool(() => {
+    run = run_command(options, input: "{input}\n")
+    expect run.stdout == report
+    expect run.exit_code == exit_code
+  })
+}
+
 test "a weight whose point may mark thousands is refused" with scenarios {
   tern_tally = """
     boat Tern
@@ -752,6 +760,66 @@ test "a period refuses the undated entries that would have counted" with scenari
   expect_report([("tern.tally", tern_tally)], 1, report, "--regrowth 1 --to 2027-04-30")
 }
 
+test "a boat's name is refused for a number after the word date" with scenarios {
+  input = """
+    date 2027-04-12
+    boat Blind Date
+    rope A1 0-50m wet 400kg
+    boat Skua Date 13/04/2027
+    rope A2 0-50m wet 300kg
+    boat Skua
+    rope A3 0-50m wet 200kg
+    """
+
+  report = """
+    Entries: 2 counted, 2 refused, 0 overlapping
+    Tolerance for losses, in percentage points: 0.5
+
+    Refused, and not in the totals
+    stdin:4:16: a date needs a line of its own
+    stdin:5:1: the boat is unknown, since line 4 may have been meant to change it
+
+    Wet weight by rope
+    Rope       Entries  Length m   Wet kg  Worked out kg  Spoiled kg
+    A1          1 of 1    50.000  400.000          0.000       0.000
+    A3          1 of 1    50.000  200.000          0.000       0.000
+    All ropes   2 of 2   100.000  600.000          0.000       0.000
+
+    Drained weight by rope
+    Rope       Entries  Length m  Drained kg  Worked out kg  Spoiled kg
+    A1          0 of 1         -           -              -           -
+    A3          0 of 1         -           -              -           -
+    All ropes   0 of 2         -           -              -           -
+
+    Wet weight by boat
+    Boat        Entries  Length m   Wet kg  Worked out kg  Spoiled kg
+    Blind Date   1 of 1    50.000  400.000          0.000       0.000
+    Skua         1 of 1    50.000  200.000          0.000       0.000
+    All boats    2 of 2   100.000  600.000          0.000       0.000
+
+    Drained weight by boat
+    Boat        Entries  Length m  Drained kg  Worked out kg  Spoiled kg
+    Blind Date   0 of 1         -           -              -           -
+    Skua         0 of 1         -           -              -           -
+    All boats    0 of 2         -           -              -           -
+
+    Wet weight by date
+    Date        Entries  Length m   Wet kg  Worked out kg  Spoiled kg
+    2027-04-12   1 of 1    50.000  400.000          0.000       0.000
+    Undated      1 of 1    50.000  200.000          0.000       0.000
+    All dates    2 of 2   100.000  600.000          0.000       0.000
+
+    Drained weight by date
+    Date        Entries  Length m  Drained kg  Worked out kg  Spoiled kg
+    2027-04-12   0 of 1         -           -              -           -
+    Undated      0 of 1         -           -              -           -
+    All dates    0 of 2         -           -              -           -
+
+    """
+
+  expect_piped_report(input, 1, report)
+}
+
 // The rest of this file compares whole runs with a plain model, on tallies of several files that
 // have dates, damaged lines and names in several spellings. The model calls none of the program's
 // code.
@@ -779,6 +847,7 @@ table BoatLine | text: Str                          | names: Str? {
   with_entry   | "boat Skua A2 0-50m wet 400kg"     | none
   after_entry  | "rope A2 0-50m wet 400kgboat Skua" | none
   with_date    | "boat Skua 2027-04-02"             | none
+  other_date   | "boat Skua Date 2/4/2027"          | none
   bad_date     | "date 2027-04-31"                  | none
 }
 

@@ -65,7 +65,11 @@ pub fn read_boat(edit line: Words) -> Text {
       fail word.mistake("an entry needs a line of its own")
     }
 
-    if dates.has_form(word.text) { fail word.mistake("a date needs a line of its own") }
+    if dates.has_form(word.text) { fail word.mistake(date_in_name) }
+    if word.lower == "date" and line.all.get(line.at) is some(next) and starts_with_digit(next) {
+      fail next.mistake(date_in_name)
+    }
+
     if is_figure(line.all, at) {
       fail word.mistake("a boat's name can't hold a span or a weight; start a line with \"rope\"")
     }
@@ -84,8 +88,14 @@ pub fn read_boat(edit line: Words) -> Text {
   name
 }
 
+const date_in_name = "a date needs a line of its own"
+
 const number_or_comment =
   "this could be the boat's number or a comment; take out the space after #, or add a word"
+
+fn starts_with_digit(word: Word) -> Bool {
+  word.text.chars.first() is some(first) and unicode.is_digit(first)
+}
 
 // Whether a word looks like a span or a weight, even one that's badly written. A plain number
 // doesn't, since "Tern 2" and "N-45-T" are names.

@@ -62,6 +62,21 @@ test "a date isn't taken for a part of a boat's name, even if it's no real day" 
   expect boat(text) fails Mistake { column, reason: "a date needs a line of its own" }
 }
 
+test "nor is a word that starts with a digit, if it follows the word date" {
+  keyword = each("date", "Date", "DATE")
+  day = each("13/04/2027", "13 April", "2", "13th", "１３/04", "١٣", "400kg", "15%")
+  (before, column) = each(("boat", 11), ("boat Skua", 16), ("boat Date Palm", 21))
+  expect boat("{before} {keyword} {day}") fails Mistake {
+    column,
+    reason: "a date needs a line of its own",
+  }
+}
+
+test "a name may have the word date anywhere else" {
+  name = each("Blind Date", "Date", "2 Date", "Date Palm 2", "Update 2", "Blind Date #2", "Date A2")
+  expect boat("boat {name} # 13 April") == name
+}
+
 test "a name that only comes close to a date is a name" {
   name = each("Skua 2027", "Skua 2027-04", "Skua 2027-4-12", "Skua 027-04-12", "Skua 2027-04-1x")
   expect boat("boat {name} # 2027-04-12") == name

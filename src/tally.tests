@@ -451,6 +451,8 @@ test "no slip of one character leaves an entry with the date of the entries befo
 test "dates have the limits that README.md gives" {
   (line, dating) = each(
     ("boat Skua 13/04/2027", "Skua 13/04/2027 2027-04-12"),
+    ("boat Skua date: 13/04/2027", "Skua date: 13/04/2027 2027-04-12"),
+    ("boat Skua date April 13", "Skua date April 13 2027-04-12"),
     ("boat Skua # 2027-04-13", "Skua 2027-04-12"),
     ("date 2027-12-04", "Tern 2027-12-04"),
   )
