@@ -12,7 +12,19 @@ pub type Tolerance = Percent where it >= 0
 // of `weight`.
 pub data Amount { weight: Kg, is_weighed: Bool, spoiled: Kg = 0 } where 0 <= spoiled <= weight
 
-pub data Crop { wet: Amount?, drained: Amount? }
+// `spoiled_of` is the weight that the entry gives spoilage of, even if that comes to nothing. That
+// weight is known, and the other has no spoilage.
+pub data Crop { wet: Amount?, drained: Amount?, spoiled_of: Basis? = none }
+  where (wet is not none or drained is not none)
+    and (spoiled_of == :wet or (wet?.spoiled else 0) == 0)
+    and (spoiled_of == :drained or (drained?.spoiled else 0) == 0)
+    and (spoiled_of != :wet or wet is not none)
+    and (spoiled_of != :drained or drained is not none)
+
+// The one weight that an entry is paid on.
+pub fn Crop.pay_basis(self) -> Basis {
+  @spoiled_of else if @drained is none { :wet } else { :drained }
+}
 
 pub type Mismatch =
   | no_weight
@@ -65,8 +77,8 @@ pub fn reconcile(figures: Figures, tolerance: Tolerance) -> Crop {
   crop = weigh(figures, tolerance)
   spoiled = figures.spoiled else return crop
   match spoiled.of {
-    :wet => Crop { ..crop, wet: spoil(crop.wet, spoiled) }
-    :drained => Crop { ..crop, drained: spoil(crop.drained, spoiled) }
+    :wet => Crop { ..crop, wet: spoil(crop.wet, spoiled), spoiled_of: :wet }
+    :drained => Crop { ..crop, drained: spoil(crop.drained, spoiled), spoiled_of: :drained }
   }
 }
 

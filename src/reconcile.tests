@@ -45,6 +45,22 @@ test "spoilage is a part of the weight that it names, and of no other" {
   expect crop_of("wet 100kg spoiled 100% of wet").wet?.spoiled == 100
 }
 
+test "an entry is paid on the weight that its spoilage names, or else drained, or else wet" {
+  (fields, basis) = each(
+    ("wet 100kg", Basis.wet),
+    ("drained 80kg", Basis.drained),
+    ("wet 100kg drained 80kg", Basis.drained),
+    ("wet 100kg loss 20% of wet", Basis.drained),
+    ("wet 0.001kg loss 99% of wet", Basis.drained),
+    ("wet 100kg drained 80kg spoiled 10% of drained", Basis.drained),
+    ("wet 100kg drained 80kg spoiled 10% of wet", Basis.wet),
+    ("drained 80kg loss 20% of wet spoiled 0% of wet", Basis.wet),
+    ("wet 2kg drained 1kg spoiled 0.001% of wet", Basis.wet),
+  )
+
+  expect crop_of(fields).pay_basis() == basis
+}
+
 test "figures that can't be right are refused with a reason" {
   (fields, reason) = each(
     ("loss 5% of wet", "the entry needs a wet weight, a drained weight or both"),

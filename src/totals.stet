@@ -8,7 +8,8 @@ import ./tally { Entry }
 import ./units { Basis, Kg, Metres }
 
 // Covers the `entries` that have a weight on one basis, `out_of` those that were offered.
-// `worked_out` and `spoiled` are parts of `weight`.
+// `worked_out` and `spoiled` are parts of `weight`. So is `payable`, which covers just the
+// `paid_entries`, whose pay is on this basis.
 pub data Total {
   entries: Int = 0,
   out_of: Int,
@@ -16,6 +17,8 @@ pub data Total {
   weight: Kg = 0,
   worked_out: Kg = 0,
   spoiled: Kg = 0,
+  paid_entries: Int = 0,
+  payable: Kg = 0,
 }
 
 pub type Grouping = rope | boat | date
@@ -127,13 +130,15 @@ fn total(entries: [Entry], basis: Basis) -> Total {
       :drained => entry.crop.drained
     }
 
-    if amount is some(known) { sum.add(known, entry.span.end - entry.span.start) }
+    if amount is some(known) {
+      sum.add(known, entry.span.end - entry.span.start, is_paid: entry.crop.pay_basis() == basis)
+    }
   }
 
   sum
 }
 
-fn Total.add(edit self, amount: Amount, length: Metres) {
+fn Total.add(edit self, amount: Amount, length: Metres, is_paid: Bool) {
   @entries += 1
   @length = @length.checked_add(length) else fail TooLarge {}
   @weight = @weight.checked_add(amount.weight) else fail TooLarge {}
@@ -141,6 +146,10 @@ fn Total.add(edit self, amount: Amount, length: Metres) {
   // These can't overflow, since they're no more than the weight.
   if not amount.is_weighed { @worked_out += amount.weight }
   @spoiled += amount.spoiled
+  if is_paid {
+    @paid_entries += 1
+    @payable += amount.weight - amount.spoiled
+  }
 }
 
 fn Grouping.label_of(self, entry: Entry) -> Label {
@@ -219,7 +228,15 @@ spec fn are_totals(totals: Totals, entries: [Entry]) -> Bool {
   is_total(totals.wet, entries, :wet) and is_total(totals.drained, entries, :drained)
 }
 
-spec type Column = entries | out_of | length | weight | worked_out | spoiled
+spec type Column =
+  | entries
+  | out_of
+  | length
+  | weight
+  | worked_out
+  | spoiled
+  | paid_entries
+  | payable
 
 spec fn is_total(sum: Total, entries: [Entry], basis: Basis) -> Bool {
   every column: Column {
@@ -240,6 +257,8 @@ spec fn cell(sum: Total, column: Column) -> Int {
     :weight => sum.weight.units
     :worked_out => sum.worked_out.units
     :spoiled => sum.spoiled.units
+    :paid_entries => sum.paid_entries
+    :payable => sum.payable.units
   }
 }
 
@@ -255,5 +274,12 @@ spec fn added_by(entry: Entry, basis: Basis, column: Column) -> Int {
     :weight => amount.weight.units
     :worked_out => if amount.is_weighed { 0 } else { amount.weight.units }
     :spoiled => amount.spoiled.units
+    :paid_entries => if is_paid_on(entry, basis) { 1 } else { 0 }
+    :payable => if is_paid_on(entry, basis) { (amount.weight - amount.spoiled).units } else { 0 }
   }
+}
+
+spec fn is_paid_on(entry: Entry, basis: Basis) -> Bool {
+  if entry.crop.spoiled_of is some(named) { return basis == named }
+  (basis is :drained) == (entry.crop.drained is not none)
 }

@@ -30,10 +30,27 @@ expect total([], :wet) == Total { out_of: 0 }
 
 test "each basis is added up by itself" {
   entries = entries_in(mixed)
-  expect total(entries, :wet)
-    == Total { entries: 3, out_of: 4, length: 55, weight: 1104, worked_out: 0, spoiled: 10 }
-  expect total(entries, :drained)
-    == Total { entries: 3, out_of: 4, length: 65, weight: 810, worked_out: 800, spoiled: 40 }
+  expect total(entries, :wet) == Total {
+    entries: 3,
+    out_of: 4,
+    length: 55,
+    weight: 1104,
+    worked_out: 0,
+    spoiled: 10,
+    paid_entries: 1,
+    payable: 90,
+  }
+
+  expect total(entries, :drained) == Total {
+    entries: 3,
+    out_of: 4,
+    length: 65,
+    weight: 810,
+    worked_out: 800,
+    spoiled: 40,
+    paid_entries: 3,
+    payable: 770,
+  }
 }
 
 test "a total that doesn't fit is a failure" {
