@@ -21,6 +21,7 @@ data Options {
   regrowth: Days?,             // how many days after a cut the same span may be cut again
   first_day: Date?,            // total only the entries of this day and later, such as 2027-04-12
   last_day: Date?,             // total only the entries of this day and earlier
+  pay: Bool,                   // end with the weight to pay each boat for, less spoilage
 }
   where not (first_day is some(first) and last_day is some(last) and first > last),
     "--from is after --to"
@@ -60,7 +61,11 @@ fn main() -> u8 {
   period = options.period()
   outcome = periods.settle(all, options.regrowth, period)
   text = report.write(
-    outcome, options.tolerance, options.regrowth, period,
+    outcome,
+    options.tolerance,
+    options.regrowth,
+    period,
+    shows_pay: options.pay,
   ) catch totals.TooLarge(_) {
     return io.report(no_report, "longline: the figures are too large to add up")
   }

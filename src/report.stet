@@ -6,10 +6,16 @@ import ./overlaps { Overlap }
 import ./periods { Outcome, Period }
 import ./reconcile { Tolerance }
 import ./tally { Entry }
-import ./totals { Grouping, Total }
+import ./totals { Breakdown, Grouping, Total, Totals }
 import ./units { Basis }
 
-pub fn write(outcome: Outcome, tolerance: Tolerance, regrowth: Days?, period: Period?) -> Text {
+pub fn write(
+  outcome: Outcome,
+  tolerance: Tolerance,
+  regrowth: Days?,
+  period: Period?,
+  shows_pay: Bool,
+) -> Text {
   var report = "Entries: {summary(outcome, period)}\n"
   report.add("Tolerance for losses, in percentage points: {units.short(tolerance)}\n")
   if regrowth is some(days) { report.add("Regrowth, in days: {days}\n") }
@@ -22,6 +28,7 @@ pub fn write(outcome: Outcome, tolerance: Tolerance, regrowth: Days?, period: Pe
   for overlap in outcome.held_out { report.add("{describe(overlap)}\n") }
 
   if outcome.counted.is_empty() { return report }
+  var pay = ""
   for grouping in Grouping.all {
     if grouping is :date and outcome.counted.all(entry => entry.date is none) { continue }
     breakdown = totals.breakdown(outcome.counted, grouping)
@@ -30,8 +37,11 @@ pub fn write(outcome: Outcome, tolerance: Tolerance, regrowth: Days?, period: Pe
       rows.push(row("All {grouping.name}s", breakdown.all.on(basis)))
       report.add("\n{titled_table(rows, grouping, basis)}")
     }
+
+    if shows_pay and grouping is :boat { pay = "\n{weights_to_pay(breakdown)}" }
   }
 
+  report.add(pay)
   report
 }
 
@@ -80,4 +90,18 @@ fn row(name: Str, total: Total) -> List<Text> {
     total.worked_out.text().with_commas(),
     total.spoiled.text().with_commas(),
   ]
+}
+
+fn weights_to_pay(boats: Breakdown) -> Text {
+  var text = "Weight to pay for\n"
+  for boat in boats.rows { text.add("{boat.label}: {payable(boat.totals)}\n") }
+  text + "All boats: {payable(boats.all)}\n"
+}
+
+// If some entries are paid wet and others drained, there are two sums, which mustn't be added.
+fn payable(sums: Totals) -> Text {
+  Basis.all
+    .filter(basis => sums.on(basis).paid_entries > 0)
+    .map(basis => "{sums.on(basis).payable.text().with_commas()} kg {basis.name}")
+    .join(" and ")
 }

@@ -139,7 +139,7 @@ fn listed(sections: [Text], title: Str) -> List<Int> {
 test "the report agrees with a plain model" (cuts: List<Cut>, tolerance: Points) {
   var tally = Tally {}
   tally.add_file("f", cuts.map(cut => cut.written()).join(""), Tolerance(tolerance))
-  report = write(periods.settle(tally, none, none), Tolerance(tolerance), none, none)
+  report = write(periods.settle(tally, none, none), Tolerance(tolerance), none, none, false)
   var sections = List<Text>()
   for section in report.split_text("\n\n") { sections.push(section) }
 
