@@ -1140,7 +1140,13 @@ type Step = boat(BoatLine) | date(AprilDay) | filler(Filler) | cut(Spelling, Sta
 type Steps = List<Step> where it.size <= 30
 
 data ModelCut { place: Text, boat: Text, day: AprilDay?, rope: Text, start: Start, kg: Int }
-data Asked { regrowth: AprilDay? = none, first: AprilDay? = none, last: AprilDay? = none }
+
+data Asked {
+  regrowth: AprilDay? = none,
+  first: AprilDay? = none,
+  last: AprilDay? = none,
+  pay: Bool = false,
+}
 
 // `places` has every line's, in order.
 data Model {
@@ -1235,6 +1241,19 @@ fn weights_in(report: Str, title: Str) -> Map<Text, Text> {
   weights
 }
 
+// Likewise for the weights to pay for, which are all wet here.
+fn pay_in(report: Str) -> Map<Text, Text> {
+  var weights = Map<Text, Text>()
+  for line in section(report, "Weight to pay for") {
+    [boat, .., kg, "kg", "wet"] = line.words().list() else panic("not a wet weight")
+    name = boat.lower_ascii().replace(":", "").replace("'", "")
+    expect not weights.has(name)
+    weights[name] = kg.replace(",", "")
+  }
+
+  weights
+}
+
 fn model_weights(counted: [ModelCut], name_in: fn(ModelCut) -> Text) -> Map<Text, Text> {
   var sums = Map<Text, Int>()
   for cut in counted {
@@ -1251,6 +1270,7 @@ fn Model.run(self, asked: Asked) -> CommandResult {
   if asked.regrowth is some(days) { arguments.add(" --regrowth {days}") }
   if asked.first is some(day) { arguments.add(" --from {in_april(day)}") }
   if asked.last is some(day) { arguments.add(" --to {in_april(day)}") }
+  if asked.pay { arguments.add(" --pay") }
   for index, text in @files {
     scenarios.write_file("f{index}", text)
     arguments.add(" f{index}")
@@ -1288,6 +1308,8 @@ fn Model.expect_run(self, asked: Asked) {
   expect places_in(run.stdout, "Overlapping").sorted() == held_out.sorted()
   expect weights_in(run.stdout, "Wet weight by rope") == model_weights(counted, cut => cut.rope)
   expect weights_in(run.stdout, "Wet weight by boat") == model_weights(counted, cut => cut.boat)
+  expect pay_in(run.stdout)
+    == if asked.pay { model_weights(counted, cut => cut.boat) } else { Map<Text, Text>() }
 
   by_date = model_weights(counted, cut => cut.day.map(day => "2274{day}") else "undated")
   expect weights_in(run.stdout, "Wet weight by date")
@@ -1302,6 +1324,15 @@ test "every line of several files is counted for its boat and date, or accounted
   with_tool(() => {
     model.expect_run(Asked {})
     model.expect_run(asked)
+  })
+}
+
+test "--pay changes nothing else in a run" (steps: Steps, asked: Asked) with scenarios {
+  model = Model(steps)
+  with_tool(() => {
+    run = model.run(Asked { ..asked, pay: true })
+    before_pay = run.stdout.cut_text("\nWeight to pay for\n").0
+    expect model.run(Asked { ..asked, pay: false }) == CommandResult { ..run, stdout: before_pay }
   })
 }
 
@@ -1330,6 +1361,6 @@ test "paying day by day pays for each of the season's cuts once" (
     }
 
     expect paid == model.paid(Asked { regrowth })
-    model.expect_run(Asked { regrowth, first: 2, last: 3 })
+    model.expect_run(Asked { regrowth, first: 2, last: 3, pay: true })
   })
 }

@@ -130,6 +130,33 @@ fn model_tables(counted: [Cut]) -> List<Text> {
   lines
 }
 
+fn Cut.paid_side(self) -> Said {
+  if @spoiled is some(spoiled) { return spoiled.said }
+  if @grams(:of_drained) is not none { :of_drained } else { :of_wet }
+}
+
+fn model_pay_line(name: Str, cuts: [Cut]) -> Text {
+  var sums = List<Text>()
+  for (side, weight) in [(Said.of_wet, "wet"), (Said.of_drained, "drained")] {
+    paid = cuts.filter(cut => cut.paid_side() == side)
+    grams = paid.sum(cut => (cut.grams(side) else panic("no weight")) - cut.spoiled_grams(side))
+    if not paid.is_empty() { sums.push("{thousandths(grams)} kg {weight}") }
+  }
+
+  "{name}: {sums.join(" and ")}\n"
+}
+
+fn model_pay(counted: [Cut]) -> Text {
+  if counted.is_empty() { return "" }
+  var text = "\nWeight to pay for\n"
+  for boat in BoatName.all {
+    cuts = counted.filter(cut => cut.boat == boat)
+    if not cuts.is_empty() { text.add(model_pay_line(boat.name, cuts)) }
+  }
+
+  text + model_pay_line("All boats", counted)
+}
+
 // The line numbers that a section of the report lists, in order.
 fn listed(sections: [Text], title: Str) -> List<Int> {
   section = sections.first_where(text => text.starts_with(title)) else return []
@@ -139,7 +166,8 @@ fn listed(sections: [Text], title: Str) -> List<Int> {
 test "the report agrees with a plain model" (cuts: List<Cut>, tolerance: Points) {
   var tally = Tally {}
   tally.add_file("f", cuts.map(cut => cut.written()).join(""), Tolerance(tolerance))
-  report = write(periods.settle(tally, none, none), Tolerance(tolerance), none, none, false)
+  outcome = periods.settle(tally, none, none)
+  report = write(outcome, Tolerance(tolerance), none, none, shows_pay: false)
   var sections = List<Text>()
   for section in report.split_text("\n\n") { sections.push(section) }
 
@@ -162,4 +190,6 @@ test "the report agrees with a plain model" (cuts: List<Cut>, tolerance: Points)
 
   tables = sections.filter(text => text.contains(" weight by ")).join("\n")
   expect tables.lines().map(line => line.words().list().join(" ")) == model_tables(counted)
+  expect write(outcome, Tolerance(tolerance), none, none, shows_pay: true)
+    == report + model_pay(counted)
 }

@@ -11,9 +11,17 @@ awk -v n=$entries 'BEGIN {
     print "boat B" i % 7
     print "rope A " i - 1 "-" i "m wet 10kg drained 8kg loss 20% of wet spoiled 5% of drained"
   }
-}' | "$PROGRAM" > out
+}' | "$PROGRAM" --pay > out
 grep -Eq '^All ropes +200000 of 200000 +200,000.000 +2,000,000.000 +0.000 +0.000$' out
 grep -Eq '^All boats +200000 of 200000 +200,000.000 +1,600,000.000 +0.000 +80,000.000$' out
+grep -q '^All boats: 1,520,000.000 kg drained$' out
+
+# Every entry has a boat of its own, and every other one is paid wet.
+awk -v n=$entries 'BEGIN {
+  for (i = 0; i < n; i++) print "boat B" i "\nrope A " i "-" i + 1 "m " (i % 2 ? "wet 2kg" : "drained 1kg")
+}' | "$PROGRAM" --pay > out
+[ "$(grep -c '^B[0-9]*: ' out)" = $entries ]
+grep -q '^All boats: 200,000.000 kg wet and 100,000.000 kg drained$' out
 
 # Every entry has a rope of its own.
 awk -v n=$entries 'BEGIN { print "boat Tern"; for (i = 0; i < n; i++) print "rope R" i " 0-1m wet 1kg" }' |
@@ -34,9 +42,10 @@ awk 'BEGIN {
     if (i % 1500 == 0) printf "date 2027-%02d-%02d\n", month, i / 1500 + 1
     print "rope R" i % 300 " " int(i / 300) "-" int(i / 300) + 1 "m wet 10kg"
   }
-}' | "$PROGRAM" --regrowth 28 --from 2027-04-12 --to 2027-04-18 > out
+}' | "$PROGRAM" --pay --regrowth 28 --from 2027-04-12 --to 2027-04-18 > out
 grep -q '^Entries: 10500 counted, 0 refused, 0 overlapping, 289500 outside the period$' out
 grep -Eq '^All dates +10500 of 10500 +10,500.000 +105,000.000 ' out
+grep -q '^Tern: 105,000.000 kg wet$' out
 
 # One span is cut over and over for a century, and each cut is near thousands of other days.
 code=0
