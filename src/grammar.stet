@@ -178,6 +178,10 @@ pub spec fn has_figure(all: [Word], at: Int) -> Bool {
     or (all.get(at) is some(word) and word.lower.has('%'))
 }
 
+spec fn is_number_after_date(all: [Word], at: Int) -> Bool {
+  is_word(all, at - 1, "date") and all.get(at) is some(word) and starts_with_digit(word)
+}
+
 // The date at `at`, if it's the last word of the line.
 pub spec fn date_at(all: [Word], at: Int) -> Date? {
   if 0 <= at and at == all.size - 1 { dates.parse(all[at].text) } else { none }

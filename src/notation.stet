@@ -46,6 +46,11 @@ pub fn read_boat(edit line: Words) -> Text {
     every i in old line.at..line.all.size { not dates.has_form(line.all[i].text) }
   }
 
+  // Nor is a word that starts with a digit, if it follows the word "date".
+  claim if succeeds {
+    every i in old line.at + 1..line.all.size { not is_number_after_date(line.all, i) }
+  }
+
   // The name is all of the rest of the line.
   claim if succeeds {
     result == line.all[old line.at..].map(word => word.text).join(" ")
@@ -57,6 +62,7 @@ pub fn read_boat(edit line: Words) -> Text {
     invariant parts == line.all[first..line.at].map(word => word.text)
     invariant every i in first..line.at { not has_figure(line.all, i) }
     invariant every i in first..line.at { not dates.has_form(line.all[i].text) }
+    invariant every i in first + 1..line.at + 1 { not is_number_after_date(line.all, i) }
 
     at = line.at
     word = read_name(edit line, "the boat's name")

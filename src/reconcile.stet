@@ -74,6 +74,8 @@ pub fn reconcile(figures: Figures, tolerance: Tolerance) -> Crop {
       and is_spoiled_by(result.drained, :drained, figures.spoiled)
   }
 
+  claim if succeeds { result.spoiled_of == figures.spoiled?.of }
+
   crop = weigh(figures, tolerance)
   spoiled = figures.spoiled else return crop
   match spoiled.of {

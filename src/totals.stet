@@ -194,7 +194,61 @@ fn natural_order(name: Str) -> List<(Int, List<u8>)> {
   runs
 }
 
-// The rest of this file defines the terms of the claims.
+// The rest of this file is the rules for pay, and the terms of the claims.
+
+// A boat's line pays for as many entries as the boat has, and the last line for as many as there
+// are. So none is left out for want of a weight, or paid both wet and drained.
+pub proof fn each_entry_is_paid_once(entries: [Entry]) {
+  claim if breakdown(entries, :boat) returns boats {
+    pays_each_once(boats.all, entries)
+      and every row in boats.rows { pays_each_once(row.totals, entries_of_boat(row, entries)) }
+  }
+
+  if breakdown(entries, :boat) returns boats {
+    totals_pay_fairly(boats.all, entries)
+    prove every row in boats.rows { pays_each_once(row.totals, entries_of_boat(row, entries)) } by {
+      totals_pay_fairly(row.totals, entries_of_boat(row, entries))
+    }
+  }
+}
+
+// No line pays for more than the part of its entries' weight that's known not to be spoiled.
+pub proof fn no_spoilage_is_paid(entries: [Entry]) {
+  claim if breakdown(entries, :boat) returns boats {
+    pays_no_spoilage(boats.all, entries)
+      and every row in boats.rows { pays_no_spoilage(row.totals, entries_of_boat(row, entries)) }
+  }
+
+  if breakdown(entries, :boat) returns boats {
+    totals_pay_fairly(boats.all, entries)
+    prove every row in boats.rows {
+      pays_no_spoilage(row.totals, entries_of_boat(row, entries))
+    } by {
+      totals_pay_fairly(row.totals, entries_of_boat(row, entries))
+    }
+  }
+}
+
+spec fn entries_of_boat(row: Row, entries: [Entry]) -> [Entry] {
+  entries.filter(entry => key_in(entry, :boat) == row.label.key())
+}
+
+spec fn pays_each_once(totals: Totals, entries: [Entry]) -> Bool {
+  totals.wet.paid_entries + totals.drained.paid_entries == entries.size
+}
+
+spec fn pays_no_spoilage(totals: Totals, entries: [Entry]) -> Bool {
+  totals.wet.payable.units <= entries.sum(entry => unspoiled(entry, :wet))
+    and totals.drained.payable.units <= entries.sum(entry => unspoiled(entry, :drained))
+}
+
+// If the other weight has spoilage, there's no telling how much of this one is sound.
+spec fn unspoiled(entry: Entry, basis: Basis) -> Int {
+  own = if basis is :wet { entry.crop.wet } else { entry.crop.drained }
+  other = if basis is :wet { entry.crop.drained } else { entry.crop.wet }
+  amount = own else return 0
+  if (other?.spoiled else 0) > 0 { 0 } else { amount.weight.units - amount.spoiled.units }
+}
 
 spec fn are_rows_of(rows: [Row], entries: [Entry], grouping: Grouping) -> Bool {
   entries.all(entry => rows.count(row => row.label.key() == key_in(entry, grouping)) == 1)

@@ -1,4 +1,4 @@
-// Why the rows of a table add up to its last line.
+// Why the rows of a table add up to its last line, and keep the rules for pay.
 part of totals
 
 proof fn rows_add_up(
@@ -48,4 +48,21 @@ proof fn row_is_no_larger(members: [Entry], entries: [Entry], grouping: Grouping
     == entries.filter(entry => key_in(entry, grouping) == key_in(members[0], grouping))
   claim if is_too_large(members, :wet) { is_too_large(entries, :wet) }
   claim if is_too_large(members, :drained) { is_too_large(entries, :drained) }
+}
+
+proof fn totals_pay_fairly(totals: Totals, entries: [Entry]) {
+  require are_totals(totals, entries)
+  claim pays_each_once(totals, entries)
+  claim pays_no_spoilage(totals, entries)
+
+  prove cell(totals.wet, :paid_entries)
+    == entries.sum(entry => added_by(entry, :wet, :paid_entries))
+  prove cell(totals.drained, :paid_entries)
+    == entries.sum(entry => added_by(entry, :drained, :paid_entries))
+  prove cell(totals.wet, :payable) == entries.sum(entry => added_by(entry, :wet, :payable))
+  prove cell(totals.drained, :payable) == entries.sum(entry => added_by(entry, :drained, :payable))
+  prove every entry in entries {
+    added_by(entry, :wet, :payable) <= unspoiled(entry, :wet)
+      and added_by(entry, :drained, :payable) <= unspoiled(entry, :drained)
+  }
 }
