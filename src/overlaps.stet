@@ -59,6 +59,7 @@ pub fn separate(take entries: List<Entry>, regrowth: Days?) -> Harvest {
       every later in index..entries.size { not overlap(done, entries[later], regrowth) }
     }
 
+    // So no two of those that have been counted overlap.
     invariant every i in 0..counted.size {
       every j in 0..i { not overlap(counted[i], counted[j], regrowth) }
     }
