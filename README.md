@@ -17,7 +17,7 @@ written.
 
 Name all of the season's files, and give the week and the time that a rope takes to regrow:
 
-    tmp/main --regrowth 30 --from 2027-04-12 --to 2027-04-18 season/*.tally
+    tmp/main --pay --regrowth 30 --from 2027-04-12 --to 2027-04-18 season/*.tally
 
 The report begins like this, and its tables cover just that week:
 
@@ -26,6 +26,18 @@ The report begins like this, and its tables cover just that week:
     Regrowth, in days: 30
     Period: from 2027-04-12 to 2027-04-18
 
+It ends with the weight to pay each boat for:
+
+    Weight to pay for
+    Skua: 700.000 kg drained
+    Tern: 360.000 kg drained
+    All boats: 1,060.000 kg drained
+
+- **`--pay`** adds those lines, if any entry counts. An entry that gives spoilage, even 0%, is paid
+  on the weight that the spoilage is a share of, less the spoilage to the nearest gram. Any other is
+  paid on its drained weight, given or worked out, or else on its wet weight. Wet and drained are
+  never added, so a line may have two sums, as in `Tern: 400.000 kg wet and 340.000 kg drained`.
+  They're for different entries, so pay for both.
 - **`--regrowth DAYS`** lets two entries that share rope both count, if both are dated and they're
   at least that many days apart. Otherwise, or without the option, they overlap.
 - **`--from` and `--to`** include their own days, and either may be given alone. Overlaps are found
@@ -84,7 +96,7 @@ dated, they get a table by date too, with a row for any that are `Undated`.
 "3 of 4" means that three of the four counted entries have that weight, and the row covers only
 those. So the wet and drained tables may cover different entries, and their difference isn't the
 drainage loss. "Worked out" and "Spoiled" are parts of the weight beside them, and haven't been
-subtracted from it.
+subtracted from it. Only `--pay` takes spoilage off.
 
 ## What it can't catch
 
@@ -112,8 +124,8 @@ can pass for a second cut. Now and then, run the season with no period, and look
 ## What's proved, and what's tested
 
 The proofs start once a file has been split into lines and words and its comments are dropped, and
-end at the figures for the tables. They're about runs that finish, so they don't rule out a crash or
-running out of memory.
+end at the figures for the tables and for pay. They're about runs that finish, so they don't rule
+out a crash or running out of memory.
 
 Proved, for every input:
 - **Percentages.** On an accepted entry, every `%` belongs to a `loss` or a `spoiled` that ends in
@@ -138,7 +150,8 @@ Proved, for every input:
 - **Dates.** An entry has the date of the nearest good `date` line above it in its own file. It's
   undated just when there's none, or a line between them put the boat in doubt, or was refused and
   has `date` in it. Which words are dates or look like one, and which day each is, is only tested.
-  So is finding `date` in an entry that's refused just for want of a boat.
+  So is finding `date` in an entry that's refused just for want of a boat. In a boat's name, no word
+  that follows `date` starts with a digit, though which characters are digits is only tested.
 - **Overlaps.** No two counted entries share any rope, unless both are dated and at least the
   regrowth time apart. That holds across runs for different periods too, on the same tallies with
   the same tolerance and regrowth. An accepted entry is held out exactly when it overlaps another,
@@ -150,8 +163,13 @@ Proved, for every input:
   that one of the row's entries gave, and by date it's in its own date's row. Every column of a wet
   row is the sum of its entries' wet figures alone, and likewise for drained. The rows add up to the
   last line, and there's a table unless that line is too large to hold.
+- **Pay.** Each counted entry is paid for once, in its own boat's line, on the one weight that "A
+  week's pay" gives it. A line's wet sum has only wet figures, and likewise its drained sum, and the
+  boats add up to `All boats`. No spoilage is paid for, once it's rounded to the gram for each
+  entry, and an entry with spoilage of one weight is never paid on the other. Which sums a line
+  prints is only tested.
 
-The last three take two names for the same rope or boat if they have the same key. Which spellings
+The last four take two names for the same rope or boat if they have the same key. Which spellings
 share a key is only tested, and "What it can't catch" says where that can go wrong.
 
 Also only tested: splitting a file into lines and words, comments, the column and the wording of a
