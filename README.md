@@ -127,56 +127,66 @@ The proofs start once a file has been split into lines and words and its comment
 end at the figures for the tables and for pay. They're about runs that finish, so they don't rule
 out a crash or running out of memory.
 
+Below, an entry is *accepted* if its line passes the checks. It's *counted* if it then gets into the
+totals, which an overlap or a period can prevent.
+
 Proved, for every input:
 - **Percentages.** On an accepted entry, every `%` belongs to a `loss` or a `spoiled` that ends in
-  `of wet` or `of drained`, and is kept in that field as a share of that weight.
-- **Weights and spans.** Each is kept as it was written, in its own field, and a field that wasn't
-  written is empty. Turning digits into a number is left to Stet's library.
+  `of wet` or `of drained`, and is read as a share of that weight.
+- **Weights and spans.** Each is kept as it was written, and a wet weight is never read as a drained
+  one, or the reverse. Turning digits into a number is left to Stet's library.
 - **Thousands.** No accepted entry has kilograms, or an end of its span, written like `1.200` or
   `12.500`.
 - **Losses.** An entry is refused if its two weights and its loss disagree by more than the
-  tolerance, and only then are they found to disagree. A worked-out weight is the nearest gram to
-  the one that makes the loss true. Spoilage is taken from the weight that it names, and an entry is
-  never heavier drained than wet.
-- **Sound entries.** An entry is accepted exactly when it follows the notation, its figures keep the
-  rules in NOTES.md and aren't too large to hold, and a boat is in force. Which characters a line or
+  tolerance, and never for a smaller disagreement. A worked-out weight is the one that makes the
+  loss true, to the nearest gram. An accepted entry is never heavier drained than wet.
+- **Spoilage.** It's worked out from the weight that it names, to the nearest gram.
+- **Good entries.** An entry is accepted exactly when it follows the notation, its figures keep the
+  rules in NOTES.md and aren't too large to hold, and its boat is known. Which characters a line or
   a rope's name may have is only tested.
-- **Nothing goes missing.** Each line that has words is a `boat` or `date` line, or else is exactly
-  one entry or one refusal, with its file and line. No well-written span, weight or percentage is
-  taken for a part of a boat's name. A badly written one can be, as NOTES.md shows.
-- **Boats.** An entry goes to the nearest `boat` line above it in its own file. It's refused for
-  want of a boat just when there's none, or a line between them was refused and either doesn't start
-  with `rope` or has `boat` in it. That a good `boat` line is accepted is only tested.
+- **Nothing goes missing.** Each line that has words names a boat, gives a date, or becomes exactly
+  one accepted entry or one refusal, with its file and line. No well-written span, weight or
+  percentage is taken for a part of a boat's name. A badly written one can be, as NOTES.md shows.
+- **Boats.** An entry goes to the nearest good `boat` line above it in its own file. Its boat is
+  unknown just when there's no such line, or a refused line between them puts the boat in doubt.
+  Any refused line does that, unless it starts with `rope` and has no `boat` in it. That a
+  well-written `boat` line is never refused is only tested.
 - **Dates.** An entry has the date of the nearest good `date` line above it in its own file. It's
-  undated just when there's none, or a line between them put the boat in doubt, or was refused and
-  has `date` in it. Which words are dates or look like one, and which day each is, is only tested.
-  So is finding `date` in an entry that's refused just for want of a boat. In a boat's name, no word
-  that follows `date` starts with a digit, though which characters are digits is only tested.
-- **Overlaps.** No two counted entries share any rope, unless both are dated and at least the
-  regrowth time apart. That holds across runs for different periods too, on the same tallies with
-  the same tolerance and regrowth. An accepted entry is held out exactly when it overlaps another,
-  of any date, and is paired with one that it overlaps, never with itself.
+  undated just when there's no such line, or a refused line between them puts the boat in doubt or
+  has `date` in it. In a boat's name, the word after `date` never starts with a digit. Recognizing
+  dates and digits, and working out which day a date is, are only tested. So is finding `date` in
+  an entry that's refused just because its boat is unknown.
+- **Overlaps.** No two counted entries cover the same stretch of rope, unless both are dated and at
+  least the regrowth time apart. That holds even if they're counted in different periods. An
+  accepted entry is held out exactly when it overlaps another accepted one, and it's listed with
+  one that it does overlap.
 - **Periods.** An accepted entry that isn't held out counts if there's no period, or it's dated
-  within it. Otherwise it's refused if it's undated, or else adds one to the number outside. Two
-  back-to-back periods count just the entries of the period that spans them, once each.
-- **Totals.** Each counted entry is in exactly one rope's row and one boat's row, under the name
-  that one of the row's entries gave, and by date it's in its own date's row. Every column of a wet
-  row is the sum of its entries' wet figures alone, and likewise for drained. The rows add up to the
-  last line, and there's a table unless that line is too large to hold.
-- **Pay.** Each counted entry is paid for once, in its own boat's line, on the one weight that "A
-  week's pay" gives it. A line's wet sum has only wet figures, and likewise its drained sum, and the
-  boats add up to `All boats`. No spoilage is paid for, once it's rounded to the gram for each
-  entry, and an entry with spoilage of one weight is never paid on the other. Which sums a line
-  prints is only tested.
+  within it. Otherwise it's refused if it's undated, or else adds one to the number outside. If one
+  period starts the day after another ends, the two count just the entries of the period that spans
+  them, once each. **Periods that share a day both pay for that day's entries.**
+- **Totals.** Each counted entry is in exactly one row by rope, one by boat and one by date, and
+  each of those is its own. A wet row is the sum of its entries' wet figures alone, and likewise a
+  drained row. The rows add up to the table's last line.
+- **Pay.** In a run, each counted entry is paid for once, to its own boat, on the one weight that "A
+  week's pay" gives it. Wet and drained sums stay apart, and the boats add up to `All boats`. The
+  spoilage that an entry gives, rounded to the gram, is never paid for. **Spoilage on another line
+  or in a comment isn't taken off.**
 
-The last four take two names for the same rope or boat if they have the same key. Which spellings
-share a key is only tested, and "What it can't catch" says where that can go wrong.
+The last four rules share two limits:
+- Deciding which spellings name the same rope or boat is only tested. "What it can't catch" says
+  where that can go wrong.
+- What they say of different periods holds only for runs on the same tallies, with the same
+  tolerance and regrowth.
 
-Also only tested: splitting a file into lines and words, comments, the column and the wording of a
-refusal, the order of rows and refusals, reading the options, passing each file and result from one
-step to the next, printing the report, and exit codes. Generated tallies are compared with two plain
-models, one for the figures, and one for whole runs on several files with dates, periods, damaged
-lines and mixed spellings. Other tests make a slip at every character of a small tally, and a script
-runs a season of 300,000 entries.
+Also only tested:
+- Splitting a file into lines and words, and dropping comments.
+- Reading the options, passing each file and result from one step to the next, and exit codes.
+- Printing the report and the pay lines. That includes which sums are shown, that each is rightly
+  labelled wet or drained, the order of rows and refusals, and a refusal's column and wording.
 
-Checked at run time: a total too large to hold (about 9 × 10¹⁵) stops the run with exit code 2.
+Generated tallies are compared with two plain models, one for the figures, and one for whole runs on
+several files with dates, periods, damaged lines and mixed spellings. Other tests make a slip at
+every character of a small tally, and a script runs a season of 300,000 entries.
+
+Checked on every run: a total too large to hold (about 9 × 10¹⁵ kg or metres) stops the run with
+exit code 2.
