@@ -101,6 +101,57 @@ test "however a boat's number is set off, its harvest never goes to the boat wit
   }
 }
 
+table Piece   | text: Str | is_digit: Bool | is_letter: Bool | is_colon: Bool {
+  one         | "1"       | true           | false           | false
+  full_width  | "２"      | true           | false           | false
+  arabic      | "٣"       | true           | false           | false
+  raised      | "²"       | true           | false           | false
+  colon       | ":"       | false          | false           | true
+  wide_colon  | "："      | false          | false           | true
+  comma       | ","       | false          | false           | false
+  point       | "."       | false          | false           | false
+  plus        | "+"       | false          | false           | false
+  number_sign | "№"       | false          | false           | false
+  space       | " "       | false          | false           | false
+  latin       | "a"       | false          | true            | false
+  cyrillic    | "ж"       | false          | true            | false
+}
+
+fn is_refused_as_number(comment: Str) -> Bool {
+  reasons = read_files(["boat Tern # {comment}"]).reasons()
+  expect reasons.all(reason => reason.starts_with("f1:1:11 this could be the boat's number"))
+  not reasons.is_empty()
+}
+
+test "a boat's comment is refused just if it has a digit, and no letter or time of day" {
+  for a in Piece.all {
+    for b in Piece.all {
+      for c in Piece.all {
+        for d in Piece.all {
+          pieces = [a, b, c, d]
+          comment = "{a.text}{b.text}{c.text}{d.text}"
+          has_time =
+            (a.is_digit and b.is_colon and c.is_digit) or (b.is_digit and c.is_colon and d.is_digit)
+          has_letter = pieces.any(piece => piece.is_letter)
+          may_be_number = pieces.any(piece => piece.is_digit) and not has_letter and not has_time
+          expect (comment, is_refused_as_number(comment)) == (comment, may_be_number)
+        }
+      }
+    }
+  }
+}
+
+test "no mark inside a boat's number lets it be dropped as a comment, but a colon" {
+  for mark in punctuation() {
+    is_colon = mark is ':' | '：' | '﹕' | '︓'
+    expect (mark, is_refused_as_number("1{mark}000")) == (mark, not is_colon)
+  }
+}
+
+test "a second # doesn't hide a boat's number" {
+  expect is_refused_as_number(each("2 # late", "2 # 06:30", "(2)#late", "# 2", "1,000 # 2"))
+}
+
 test "any other comment leaves a boat's name alone" {
   comment = each("#", "# late", "# 3 crew", "# trip 2", "# 06:30", "# 2027-01-06", "# 2nd", "# ?")
   tally = read_files(["boat Tern {comment}\nrope A1 0-5m wet 4kg # 2"])
