@@ -64,7 +64,10 @@
   have a number with the unit `m`, `kg` or `t`, or one that follows `wet` or `drained`, and `rope`
   can only be its first or last word. `Tern 2` and `N-45-T` are names, but `Tern 2T` isn't.
 - A comment is a line that starts with `#`, or what follows a `#` that stands alone. So `Tern #2` is
-  a name. A `boat` line whose comment is just a number, as in `boat Tern # 2`, is refused.
+  a name.
+- A `boat` line is refused if its comment has a digit and no letter, unless a colon stands right
+  between two digits. So `# 1,000` and `# 2027-04-12` are refused, and `# 06:30` and `# 3 crew`
+  aren't. It's also refused if just one number comes before a second `#`, as in `# 2 # late`.
 - Tallies are UTF-8. Outside a comment, a line with other bytes or an invisible character is
   refused. Even in a comment, so is a sign that a file was joined or damaged: a NUL, Ctrl-Z, U+001C
   to U+001E, or a byte-order mark that doesn't start the line.

@@ -60,6 +60,8 @@ A `boat` line names the boat for the entries below it in that file, and a `date`
 each until the next of its kind. A date is a real day from 2000 to 2099, in just that form. Entries
 with no date above them are undated. After a bad `boat` or `date` line, both have to be given again.
 In a boat's name, the word after `date` can't start with a digit, so write `boat Blind Date #2`.
+A `boat` line is refused if its comment has digits and no letters, as in `boat Tern # 1,000`, since
+that may be the boat's number. A time such as `# 06:30` is allowed.
 
 An entry is `rope`, a one-word name, the span that was cut in metres, and then these in any order.
 It needs at least one weight.

@@ -87,7 +87,7 @@ pub fn read_boat(edit line: Words) -> Text {
   if not names.has_letter_or_digit(name) { fail line.all[first].unexpected("the boat's name") }
 
   // Otherwise "Tern # 1" and "Tern # 2" would be one boat.
-  if line.comment is some(comment) and names.is_number(comment.text.cut('#').0) {
+  if line.comment is some(comment) and names.may_be_number(comment.text) {
     fail Mistake { column: comment.column, reason: number_or_comment }
   }
 

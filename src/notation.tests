@@ -79,7 +79,7 @@ test "a name may have the word date anywhere else" {
 
 test "a name that only comes close to a date is a name" {
   name = each("Skua 2027", "Skua 2027-04", "Skua 2027-4-12", "Skua 027-04-12", "Skua 2027-04-1x")
-  expect boat("boat {name} # 2027-04-12") == name
+  expect boat("boat {name} # on 2027-04-12") == name
 }
 
 test "an entry is read whatever its order, case and spacing" {

@@ -148,12 +148,15 @@ test "no mark inside a boat's number lets it be dropped as a comment, but a colo
   }
 }
 
+expect is_refused_as_number("2027-04-13")
+
 test "a second # doesn't hide a boat's number" {
   expect is_refused_as_number(each("2 # late", "2 # 06:30", "(2)#late", "# 2", "1,000 # 2"))
 }
 
 test "any other comment leaves a boat's name alone" {
-  comment = each("#", "# late", "# 3 crew", "# trip 2", "# 06:30", "# 2027-01-06", "# 2nd", "# ?")
+  comment =
+    each("#", "# late", "# 3 crew", "# trip 2", "# 06:30", "# on 2027-01-06", "# 2nd", "# ?")
   tally = read_files(["boat Tern {comment}\nrope A1 0-5m wet 4kg # 2"])
   expect (tally.credits(), tally.reasons()) == (["f1:2:1 Tern A1"], [])
 }
@@ -504,7 +507,7 @@ test "dates have the limits that README.md gives" {
     ("boat Skua 13/04/2027", "Skua 13/04/2027 2027-04-12"),
     ("boat Skua date: 13/04/2027", "Skua date: 13/04/2027 2027-04-12"),
     ("boat Skua date April 13", "Skua date April 13 2027-04-12"),
-    ("boat Skua # 2027-04-13", "Skua 2027-04-12"),
+    ("boat Skua # date 2027-04-13", "Skua 2027-04-12"),
     ("date 2027-12-04", "Tern 2027-12-04"),
   )
 
