@@ -47,6 +47,97 @@ test "a boat's name may have numbers, and words of the notation" {
   expect boat("boat {name}") == name
 }
 
+// `digits` are those for 0 to 9.
+fn rewritten(text: Str, digits: Str, has_wide_letters: Bool) -> Text {
+  var other = ""
+  for byte in text.bytes {
+    if byte.is_digit() {
+      other.push_char(digits.char_list()[Int(byte) - 0x30])
+    } else if byte.is_letter() and has_wide_letters {
+      other.push_char(Char.of(u32(byte) + 0xfee0) else panic("not a letter"))
+    } else {
+      other.push(byte)
+    }
+  }
+
+  other
+}
+
+fn verdict_on_boat(name: Str) -> Text {
+  _ = boat("boat {name}") catch e { return "{e.column}: {e.reason}" }
+  "accepted"
+}
+
+// Unicode gives each script's digits in order, from 0.
+fn every_scripts_digits() -> List<Text> {
+  var all: List<Text> = ["⁰¹²³⁴⁵⁶⁷⁸⁹", "⓪①②③④⑤⑥⑦⑧⑨"]
+  for code in 0..0x2_0000 {
+    c = Char.of(u32(code)) else continue
+    value = unicode.digit_value(c) else continue
+    if value == 0 { all.push("") }
+    all[all.size - 1].push_char(c)
+  }
+
+  all
+}
+
+test "no script's digits hide a span or a weight in a boat's name" {
+  for digits in every_scripts_digits() {
+    for name in [
+      "Tern A2 0-50m wet 400kg",
+      "Tern 1.2 t",
+      "Tern drained 36789",
+      "Tern 2",
+      "N-45-T",
+    ] {
+      for has_wide_letters in [false, true] {
+        written = rewritten(name, digits, has_wide_letters)
+        expect (written, verdict_on_boat(written)) == (written, verdict_on_boat(name))
+      }
+    }
+  }
+}
+
+table NameWord | text: Str {
+  tern         | "Tern"
+  rope         | "Rope"
+  wet          | "wet"
+  drained      | "Drained:"
+  number       | "400"
+  span         | "0-50m"
+  weight       | "(1.2T)"
+  unit         | "kg"
+  ordinal      | "4th"
+}
+
+table Digits | text: Str {
+  ascii      | "0123456789"
+  full_width | "０１２３４５６７８９"
+  arabic     | "٠١٢٣٤٥٦٧٨٩"
+}
+
+data Written { word: NameWord, digits: Digits, has_wide_letters: Bool }
+type WrittenName = List<Written> where 1 <= it.size <= 4
+
+test "a boat's name gets the verdict that it would in ASCII, however its words are mixed" (
+  name: WrittenName,
+) {
+  mixed = name.map(part => rewritten(part.word.text, part.digits.text, part.has_wide_letters))
+  expect verdict_on_boat(mixed.join(" "))
+    == verdict_on_boat(name.map(part => part.word.text).join(" "))
+}
+
+test "an entry's own figures have to be ASCII" {
+  (text, column) = each(
+    ("rope A1 ０-５０m wet 400kg", 9),
+    ("rope A1 0-50m wet ٤٠٠kg", 19),
+    ("rope A1 0-50m wet 400ｋｇ", 19),
+    ("rope A1 0-50m wet 400kg loss １５% of wet", 30),
+  )
+
+  expect entry(text) fails Mistake { column, .. }
+}
+
 test "a date isn't taken for a part of a boat's name, even if it's no real day" {
   (text, column) = each(
     ("boat Skua 2027-04-12", 11),
