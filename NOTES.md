@@ -23,6 +23,7 @@
 9. An entry is never totalled under any date but the one in force at its line.
 10. Each counted entry is paid for exactly once, to its own boat, and no other entry is paid for.
 11. No spoiled weight is paid for.
+12. No weight or span vanishes into a boat's name because of the script of its digits.
 
 ## Other rules
 - `loss` and `spoiled` are the only percentages. Any other word is refused, so that a mistyped
@@ -62,7 +63,9 @@
   rules give. So `boat Skua A2 0-50 400kgs`, which has no well-written figure, names a boat.
 - A name can't contain `%`. So that an entry on the same line isn't swallowed, a boat's name can't
   have a number with the unit `m`, `kg` or `t`, or one that follows `wet` or `drained`, and `rope`
-  can only be its first or last word. `Tern 2` and `N-45-T` are names, but `Tern 2T` isn't.
+  can only be its first or last word. `Tern 2` and `N-45-T` are names, but `Tern 2T` isn't. That
+  goes for digits of any script, and for other forms of letters, as in `４００ｋｇ` or `400㎏`. An
+  entry's own figures have to be ASCII.
 - A comment is a line that starts with `#`, or what follows a `#` that stands alone. So `Tern #2` is
   a name.
 - A `boat` line is refused if its comment has a digit and no letter, unless a colon stands right

@@ -57,6 +57,7 @@ pub fn read_boat(edit line: Words) -> Text {
   }
 
   first = line.at
+  plain = line.all.map(word => word.plain())
   var parts = List<Text>()
   loop {
     invariant parts == line.all[first..line.at].map(word => word.text)
@@ -67,7 +68,7 @@ pub fn read_boat(edit line: Words) -> Text {
     at = line.at
     word = read_name(edit line, "the boat's name")
     parts.push(word.text)
-    if word.lower == "rope" and parts.size > 1 and line.at < line.all.size {
+    if plain[at].lower == "rope" and parts.size > 1 and line.at < line.all.size {
       fail word.mistake("an entry needs a line of its own")
     }
 
@@ -76,7 +77,8 @@ pub fn read_boat(edit line: Words) -> Text {
       fail next.mistake(date_in_name)
     }
 
-    if is_figure(line.all, at) {
+    // Making a word plain can also hide a unit, since "2T™" becomes "2TTM".
+    if is_figure(line.all, at) or is_figure(plain, at) {
       fail word.mistake("a boat's name can't hold a span or a weight; start a line with \"rope\"")
     }
 

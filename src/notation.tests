@@ -34,6 +34,8 @@ test "a span or a weight isn't taken for a part of a boat's name" {
     ("boat Tern Drained: 340lb", 20),
     ("boat Tern,A2,0-50m,wet,400kg", 6),
     ("boat 400kg", 6),
+    ("boat Tern ４００㎏", 11),
+    ("boat Tern 2T™", 11),
   )
 
   expect boat(text) fails Mistake {

@@ -69,6 +69,18 @@ pub fn Words.demand(edit self, wanted: Str) -> Word {
 // `keyword` may be a part of a word, as when files are joined and the first has no final line end.
 pub fn Words.mentions(self, keyword: Str) -> Bool { @all.any(word => word.lower.contains(keyword)) }
 
+// The word as it would be with ASCII digits, and with plain letters for the likes of full-width
+// ones.
+pub fn Word.plain(self) -> Word {
+  if @text.is_ascii() { return self }
+  var text = ""
+  for c in unicode.nfkc(@text).chars {
+    if unicode.digit_value(c) is some(value) { text.add_int(value) } else { text.push_char(c) }
+  }
+
+  Word { text, lower: text.lower_ascii(), column: @column }
+}
+
 pub fn Word.mistake(self, reason: Str) -> Mistake { Mistake { column: @column, reason } }
 
 pub fn Word.unexpected(self, wanted: Str) -> Mistake {
