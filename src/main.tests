@@ -1267,6 +1267,7 @@ table Spelling | text: Str | means: Str {
   with_colon   | "a1:"     | "a1"
   with_dash    | "A-1,"    | "a1"
   padded       | "A01"     | "a1"
+  bracketed    | "A⑴"      | "a1"
   other        | "A11"     | "a11"
   dotted       | "A1.1"    | "a1.1"
   two_letters  | "NW1"     | "nw1"
@@ -1396,7 +1397,7 @@ fn weights_in(report: Str, title: Str) -> Map<Text, Text> {
   var weights = Map<Text, Text>()
   for row in section(report, title) {
     cells = row.words().list()
-    var name = cells[0].lower_ascii()
+    var name = cells[0].lower_ascii().replace("⑴", "1")
     for added in [":", ",", "-", "'", "0"] { name = name.replace(added, "") }
     if name[..] is "rope" | "boat" | "date" { continue }
     expect not weights.has(name)

@@ -84,6 +84,37 @@ test "no mark beside a rope's name makes another rope" {
   }
 }
 
+// What a character stands for comes from Unicode's tables.
+test "any character that stands for letters or digits matches them, whatever is beside it" {
+  kind = each(Kind.all)
+  for code in 0x80..0x2_0000 {
+    c = Char.of(u32(code)) else continue
+    plain = unicode.nfkc("{c}")
+    if plain == "{c}" or not has_letter_or_digit(plain) { continue }
+    is_fraction = c is '¼'..='¾' | '⅐'..='⅟' | '↉'
+    typed = if is_fraction { " " + plain.replace("\u{2044}", "/") } else { plain }
+    for name in ["A_", "a_b", "a'_'b", "A-_-1", "1._2", "__"] {
+      written = name.replace("_", "{c}")
+      expect (written, Name(kind, written).key)
+        == (written, Name(kind, name.replace("_", typed)).key)
+    }
+  }
+}
+
+test "a fraction matches its digits and a slash, and isn't a part of the number before it" {
+  kind = each(Kind.all)
+  expect Name(kind, "A½").key == Name(kind, "A1/2").key
+  expect Name(kind, "A1¾").key == Name(kind, "A1-3/4").key
+  expect Name(kind, "A1¾").key != Name(kind, "A13/4").key
+}
+
+test "punctuation that comes out of a character still parts digits, and a boat's letters" {
+  kind = each(Kind.all)
+  expect Name(kind, "A⒈2").key != Name(kind, "A12").key
+  expect Name(kind, "A1⑵").key != Name(kind, "A12").key
+  expect Name(:boat, "Ann⒜").key != Name(:boat, "Anna").key
+}
+
 test "a plain name has the key that the full rule gives it" (kind: Kind, text: Text) {
   expect Name(kind, text).key == key_of(kind, text)
 }
