@@ -11,8 +11,8 @@
    is never refused for a disagreement that's within it.
 3. A wet figure is never added to a drained one.
 4. No stretch of rope counts twice within the regrowth time, whichever periods its cuts fall in and
-   however the letters of its name are punctuated. With no regrowth time, or if either cut is
-   undated, it never counts twice. Every entry that overlaps another is flagged.
+   however its name is punctuated. With no regrowth time, or if either cut is undated, it never
+   counts twice. Every entry that overlaps another is flagged.
 5. Nothing goes missing: each entry is in the totals, is listed with its place and the reason, or is
    among those that the first line gives as outside the period.
 6. A harvest is never credited to the wrong boat.
@@ -83,10 +83,13 @@
   two digits. So the boat `Sea-Otter` is `Sea Otter`, but `1-12` isn't `11-2`.
 - Full-width letters and Roman numerals such as `Ⅳ` are plain letters, and an accent is a part of
   its letter.
+- In a name, a character that stands for letters or digits with their punctuation matches as they do
+  when typed out. So `A⑴` is `A(1)`, `coŀla1` is `col·la1`, and `A1½` is `A1-1/2`.
 - A number in a name counts by its value, in any script's digits. So `A1.05` is `A1.5`, and `A1²`
   is `A12`.
 - Case is matched by Unicode's default rules, so the Turkish `IŞIK` and `Işık` are two names.
-- A name needs a letter or a digit, and a rope's can't have a symbol, such as `+` or `=`.
+- A name needs a letter or a digit, and a rope's can't have a symbol, such as `+` or `=`. That
+  goes by the characters as written, so `⑴` alone isn't a name, and `⒜` is a symbol.
 - Rows are in order of name, with A2 before A10. A mark that counts for nothing is skipped, so `Oak`
   comes before `O'Brien`.
 - A rope, a boat or a day with no counted entry has no row, and with none at all there are no

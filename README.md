@@ -81,7 +81,7 @@ Case doesn't matter, even in names, and nor do the punctuation around a name or 
 `a1:` and `A-01` are one rope. Nor does punctuation between a rope's letters, so `NW1`, `N-W1` and
 `n.w.01` are one too. Between digits it counts: `1-12` isn't `11-2`. Between a boat's letters, an
 apostrophe (`'`, `’`, `‘` or `＇`) is ignored and any other punctuation is a space, so `St. Mary's`
-is `St Marys`, but `Ann A` isn't `Anna`.
+is `St Marys`, but `Ann A` isn't `Anna`. A character such as `⑴` or `½` matches what it stands for.
 
 With both weights, a stated loss has to be within `--tolerance` percentage points of the true one.
 That's 0.5 by default, which lets a crew round to a whole percent. With one weight and a loss, the

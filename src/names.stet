@@ -17,10 +17,9 @@ pub fn Name.new(kind: Kind, text: Str) -> Name {
 // A space only counts between two letters or two digits. So "A1", "a-1" and "A1:" are one name, but
 // "1-12" isn't "11-2", and "Ann A" isn't "Anna".
 fn key_of(kind: Kind, text: Str) -> Text {
-  // This comes first, since NFKC turns some punctuation, such as an overline, into an accent.
-  spaced = without_punctuation(kind, text)
+  spaced = without_punctuation(kind, typed_out(text))
   var key = "", previous: Char? = none
-  for word in unicode.words(unicode.name_key(unicode.nfkc(spaced))) {
+  for word in unicode.words(unicode.name_key(spaced)) {
     chars = word.char_list()
     if previous is some(c) and unicode.is_digit(c) == unicode.is_digit(chars[0]) { key.push(' ') }
     key.add(word)
@@ -29,6 +28,29 @@ fn key_of(kind: Kind, text: Str) -> Text {
 
   with_plain_numbers(key)
 }
+
+// Writes out what each character stands for, so that "Ⅳ" is "IV", "⑴" is "(1)" and "1½" is "1 1/2".
+// Punctuation is left as it is, since NFKC turns some, such as an overline, into an accent.
+fn typed_out(text: Str) -> Text {
+  // Most names have nothing to write out, and this is quicker.
+  if text.is_ascii() or (unicode.nfkc(text) == text and not text.contains(fraction_slash)) {
+    return text
+  }
+
+  var typed = ""
+  for c in text.chars {
+    plain = if is_punctuation(c) { "{c}" } else { unicode.nfkc("{c}") }
+    if plain.cut_text(fraction_slash) is (above, some(below)) {
+      typed.add(" {above}/{below}")
+    } else {
+      typed.add(plain)
+    }
+  }
+
+  typed
+}
+
+const fraction_slash = "\u{2044}"
 
 // Turns each run of punctuation into a space, or drops it where it counts for nothing.
 fn without_punctuation(kind: Kind, text: Str) -> Text {
@@ -55,13 +77,8 @@ fn is_between_letters(before: Str, after: Str) -> Bool {
     and is_lettering(previous)
 }
 
-// An accent that's typed by itself is a part of its letter, and "Ⅳ" is a way of writing "IV".
+// An accent that's typed by itself is a part of its letter.
 fn is_lettering(c: Char) -> Bool {
-  if Int(c) < 0x80 { return unicode.is_letter(c) }
-  is_letter_or_accent(c) or unicode.nfkc("{c}").chars.all(plain => is_letter_or_accent(plain))
-}
-
-fn is_letter_or_accent(c: Char) -> Bool {
   unicode.is_letter(c) or unicode.category(c).label.starts_with("M")
 }
 
