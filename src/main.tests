@@ -1258,6 +1258,127 @@ test "one span doesn't count twice if one character holds a number and its punct
   expect_piped_report(input, 1, report, "--pay")
 }
 
+test "an entry isn't paid for if it may go on at a later line" with scenarios {
+  input = """
+    boat Tern
+    rope A1 0-50m drained 100kg
+    rope A2 0-50m drained 340kg
+    spoiled 40% of drained
+    boat Skua
+      rope B1 0-50m wet 400kg
+
+    # after dripping
+    Drained 340kg
+    boat Gull
+    rope B1 40-90m drained 200kg
+    """
+
+  report = """
+    Entries: 2 counted, 4 refused, 0 overlapping
+    Tolerance for losses, in percentage points: 0.5
+
+    Refused, and not in the totals
+    stdin:3:1: this entry may go on at line 4; put it all on one line
+    stdin:4:1: expected a line that starts with "boat", "date" or "rope", but found "spoiled"
+    stdin:6:3: this entry may go on at line 9; put it all on one line
+    stdin:9:1: expected a line that starts with "boat", "date" or "rope", but found "Drained"
+
+    Wet weight by rope
+    Rope       Entries  Length m  Wet kg  Worked out kg  Spoiled kg
+    A1          0 of 1         -       -              -           -
+    B1          0 of 1         -       -              -           -
+    All ropes   0 of 2         -       -              -           -
+
+    Drained weight by rope
+    Rope       Entries  Length m  Drained kg  Worked out kg  Spoiled kg
+    A1          1 of 1    50.000     100.000          0.000       0.000
+    B1          1 of 1    50.000     200.000          0.000       0.000
+    All ropes   2 of 2   100.000     300.000          0.000       0.000
+
+    Wet weight by boat
+    Boat       Entries  Length m  Wet kg  Worked out kg  Spoiled kg
+    Gull        0 of 1         -       -              -           -
+    Tern        0 of 1         -       -              -           -
+    All boats   0 of 2         -       -              -           -
+
+    Drained weight by boat
+    Boat       Entries  Length m  Drained kg  Worked out kg  Spoiled kg
+    Gull        1 of 1    50.000     200.000          0.000       0.000
+    Tern        1 of 1    50.000     100.000          0.000       0.000
+    All boats   2 of 2   100.000     300.000          0.000       0.000
+
+    Weight to pay for
+    Gull: 200.000 kg drained
+    Tern: 100.000 kg drained
+    All boats: 300.000 kg drained
+
+    """
+
+  expect_piped_report(input, 1, report, "--pay")
+}
+
+test "an entry keeps a reason of its own, and doesn't go on at any other line or file"
+    with scenarios {
+  tern_tally = """
+    boat Tern
+    rope A1 0-50m wet 400kg loss 15% of
+    wet
+    rope A2 0-50m wet 400kg
+    loss 15% of wet
+    boat Tern
+    rope A3 0-50m drained 200kg
+    tide was low
+    boat Tern
+    rope A4 0-50m drained 300kg
+    """
+
+  skua_tally = """
+    spoiled 10% of drained
+    """
+
+  report = """
+    Entries: 2 counted, 6 refused, 0 overlapping
+    Tolerance for losses, in percentage points: 0.5
+
+    Refused, and not in the totals
+    tern.tally:2:30: 15% doesn't say which weight it's a share of; add "of wet" or "of drained"
+    tern.tally:3:1: expected a line that starts with "boat", "date" or "rope", but found "wet"
+    tern.tally:4:1: the boat is unknown, since line 3 may have been meant to change it
+    tern.tally:5:1: expected a line that starts with "boat", "date" or "rope", but found "loss"
+    tern.tally:8:1: expected a line that starts with "boat", "date" or "rope", but found "tide"
+    skua.tally:1:1: expected a line that starts with "boat", "date" or "rope", but found "spoiled"
+
+    Wet weight by rope
+    Rope       Entries  Length m  Wet kg  Worked out kg  Spoiled kg
+    A3          0 of 1         -       -              -           -
+    A4          0 of 1         -       -              -           -
+    All ropes   0 of 2         -       -              -           -
+
+    Drained weight by rope
+    Rope       Entries  Length m  Drained kg  Worked out kg  Spoiled kg
+    A3          1 of 1    50.000     200.000          0.000       0.000
+    A4          1 of 1    50.000     300.000          0.000       0.000
+    All ropes   2 of 2   100.000     500.000          0.000       0.000
+
+    Wet weight by boat
+    Boat       Entries  Length m  Wet kg  Worked out kg  Spoiled kg
+    Tern        0 of 2         -       -              -           -
+    All boats   0 of 2         -       -              -           -
+
+    Drained weight by boat
+    Boat       Entries  Length m  Drained kg  Worked out kg  Spoiled kg
+    Tern        2 of 2   100.000     500.000          0.000       0.000
+    All boats   2 of 2   100.000     500.000          0.000       0.000
+
+    Weight to pay for
+    Tern: 500.000 kg drained
+    All boats: 500.000 kg drained
+
+    """
+
+  expect_report([("tern.tally", tern_tally), ("skua.tally", skua_tally)], 1, report, "--pay")
+}
+
 // The rest of this file compares whole runs with a plain model, on tallies of several files that
 // have dates, damaged lines and names in several spellings. The model calls none of the program's
 // code.
