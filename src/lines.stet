@@ -1,7 +1,7 @@
 // Decides what one line of a tally is, without regard to the lines around it.
 import ./dates { Date }
 import ./names { Name }
-import ./notation { Span, WrittenEntry }
+import ./notation { Field, Span, WrittenEntry }
 import ./reconcile { Crop, Tolerance }
 import ./words { Mistake, Word, Words }
 
@@ -14,8 +14,9 @@ pub type Line =
   | date(Date)
   | cut(Cut)
   | bad_cut(Mistake)
-  | maybe_date(Mistake)  // This is a bad cut that may have been meant to give a date.
-  | maybe_boat(Mistake)  // This was refused too, and may have been meant to give a boat or a date.
+  | maybe_date(Mistake)   // This is a bad cut that may have been meant to give a date.
+  | maybe_boat(Mistake)   // This was refused too, and may have been meant to give a boat or a date.
+  | stray_field(Mistake)  // This is like maybe_boat, but may be the rest of the entry above.
 
 pub fn read(line: Words, tolerance: Tolerance) -> Line {
   proved require line.at == 0
@@ -56,6 +57,10 @@ pub fn read(line: Words, tolerance: Tolerance) -> Line {
     line.all[0].lower != "rope" or line.all.any(word => word.lower.contains("boat"))
   }
 
+  // A line is a stray field exactly when it starts with the name of one, whatever follows.
+  claim (result is :stray_field(_))
+    == (line.all.first() is some(word) and word.lower[..] is "wet" | "drained" | "loss" | "spoiled")
+
   // An entry's line is accepted if it can be read and its figures are sound, and only then. It
   // keeps the rope, the span and the weights that were found.
   claim if line.all.first()?.lower == "rope"
@@ -81,6 +86,7 @@ pub fn read(line: Words, tolerance: Tolerance) -> Line {
 
   first = line.all.first() else return :blank
   understand(line, first, tolerance) catch mistake {
+    if Field.from_name(first.lower) is not none { return :stray_field(mistake) }
     if may_have_named_boat(line) { return :maybe_boat(mistake) }
     if line.mentions("date") { :maybe_date(mistake) } else { :bad_cut(mistake) }
   }

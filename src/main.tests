@@ -1409,6 +1409,7 @@ table BoatLine | text: Str                          | names: Str? {
   with_date    | "boat Skua 2027-04-02"             | none
   other_date   | "boat Skua Date 2/4/2027"          | none
   bad_date     | "date 2027-04-31"                  | none
+  remark       | "wetter than usual"                | none
 }
 
 table Filler | text: Str                      | is_refused: Bool {
@@ -1421,9 +1422,24 @@ table Filler | text: Str                      | is_refused: Bool {
   with_date  | "rope A1 date 2027-04-02"      | true
 }
 
+table Wrapped | text: Str {
+  wet         | "wet 400kg"
+  drained     | " Drained"
+  loss        | "LOSS 5% of wet"
+  spoiled     | "spoiled 40% of wet # torn"
+}
+
 type Start = Int where 0 <= it <= 7
 type AprilDay = Int where 1 <= it <= 4
-type Step = boat(BoatLine) | date(AprilDay) | filler(Filler) | cut(Spelling, Start) | next_file
+
+type Step =
+  | boat(BoatLine)
+  | date(AprilDay)
+  | filler(Filler)
+  | cut(Spelling, Start)
+  | wrapped(Wrapped)
+  | next_file
+
 type Steps = List<Step> where it.size <= 30
 
 data ModelCut { place: Text, boat: Text, day: AprilDay?, rope: Text, start: Start, kg: Int }
@@ -1444,6 +1460,10 @@ data Model {
 }
 
 fn in_april(day: AprilDay) -> Text { "2027-04-0{day}" }
+
+fn starts_with_wrapped(steps: [Step]) -> Bool {
+  steps.first_where(step => step is not :filler(:blank | :comment)) is some(:wrapped(_))
+}
 
 // Each cut is 2 m long, and has a weight of its own that shows in any sum.
 fn Model.new(steps: [Step]) -> Model {
@@ -1475,11 +1495,17 @@ fn Model.new(steps: [Step]) -> Model {
         kg = 1 << index
         model.files[file].add("rope {rope.text} {start}-{start + 2}m wet {kg}kg\n")
         match boat {
-          some(name) => {
+          some(name) if not starts_with_wrapped(steps[index + 1..]) => {
             model.cuts.push(ModelCut { place, boat: name, day, rope: rope.means, start, kg })
           }
-          none => model.refused.push(place)
+          else => model.refused.push(place)
         }
+      }
+      :wrapped(written) => {
+        model.files[file].add("{written.text}\n")
+        model.refused.push(place)
+        boat = none
+        day = none
       }
       :next_file => {
         model.files.push("")

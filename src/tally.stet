@@ -73,6 +73,9 @@ fn credit(file: Str, file_index: Int, take all: List<Line>) -> Tally {
   // An entry is the cut on its line, and has the boat and the date that are in force there.
   claim every entry in result.entries { is_from(entry, file, old all) }
 
+  // No entry is kept if some of its figures may be on a later line.
+  claim every entry in result.entries { not may_go_on(old all, entry.place.line - 1) }
+
   // A refusal is at its line's mistake, or else is of a cut with no boat in force.
   claim every refusal in result.refusals { is_explained(refusal, file, old all) }
 
@@ -115,7 +118,7 @@ fn credit(file: Str, file_index: Int, take all: List<Line>) -> Tally {
         tally.refusals.push(refusal_of(file, file_index, number, mistake))
         date = none
       }
-      :maybe_boat(mistake) => {
+      :maybe_boat(mistake) | :stray_field(mistake) => {
         tally.refusals.push(refusal_of(file, file_index, number, mistake))
         boat = :in_doubt(number)
         date = none
@@ -152,7 +155,7 @@ spec fn boat_in_force(all: [Line], at: Int) -> Name? {
 
   match try all.get(at - 1) {
     :boat(name) => name
-    :maybe_boat(_) => none
+    :maybe_boat(_) | :stray_field(_) => none
     :blank | :date(_) | :cut(_) | :bad_cut(_) | :maybe_date(_) => boat_in_force(all, at - 1)
   }
 }
@@ -163,10 +166,21 @@ spec fn date_in_force(all: [Line], at: Int) -> Date? {
 
   match try all.get(at - 1) {
     :date(date) => date
-    :maybe_boat(_) | :maybe_date(_) => none
+    :maybe_boat(_) | :stray_field(_) | :maybe_date(_) => none
     :cut(cut) if cut.mentions_date() and boat_in_force(all, at - 1) is none => none
     :blank | :boat(_) | :cut(_) | :bad_cut(_) => date_in_force(all, at - 1)
   }
+}
+
+// Whether `later` is the next line after `at` that has any words, and starts with a field.
+spec fn may_go_on_at(all: [Line], at: Int, later: Int) -> Bool {
+  0 <= at < later < all.size
+    and all[later] is :stray_field(_)
+    and every between in at + 1..later { all[between] is :blank }
+}
+
+spec fn may_go_on(all: [Line], at: Int) -> Bool {
+  any later in 0..all.size { may_go_on_at(all, at, later) }
 }
 
 spec fn is_from(entry: Entry, file: Str, all: [Line]) -> Bool {
@@ -186,7 +200,7 @@ spec fn is_explained(refusal: Refusal, file: Str, all: [Line]) -> Bool {
   at = refusal.place.line - 1
   line = all.get(at) else return false
   refusal.place.file == file and match line {
-    :bad_cut(mistake) | :maybe_date(mistake) | :maybe_boat(mistake) =>
+    :bad_cut(mistake) | :maybe_date(mistake) | :maybe_boat(mistake) | :stray_field(mistake) =>
       refusal.place.column == mistake.column and refusal.reason == mistake.reason
     :cut(cut) => refusal.place.column == cut.column and boat_in_force(all, at) is none
     :blank | :boat(_) | :date(_) => false

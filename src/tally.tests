@@ -226,6 +226,21 @@ test "nor does leaving out one word" {
   }
 }
 
+test "wherever an entry is wrapped, no part of it is accepted" {
+  words = each(
+    "rope A1 0-50m wet 400kg drained 340kg loss 15% of wet spoiled 4% of drained",
+    "rope A1 0-50 m DRAINED 340 kg Spoiled 40 % of wet Loss 15 % of wet Wet 0.4 t",
+  )
+    .words()
+    .list()
+
+  gap = each("\n", "\r\n\t", " # note\n\n# more\n  ", "\u{2028}\u{feff}")
+  for at in 1..words.size {
+    text = "boat Tern\n{words[..at].join(" ")}{gap}{words[at..].join(" ")}"
+    expect (text, read_files([text]).credits()) == (text, [])
+  }
+}
+
 // Each of these is two_boats with a comment, and only `mark` between that and the next line.
 fn with_comment_before_each_line(mark: Char) -> List<Text> {
   lines = two_boats.lines()
