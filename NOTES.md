@@ -24,6 +24,7 @@
 10. Each counted entry is paid for exactly once, to its own boat, and no other entry is paid for.
 11. No spoiled weight is paid for.
 12. No weight or span vanishes into a boat's name because of the script of its digits.
+13. No entry is paid if the next line starts with one of an entry's fields.
 
 ## Other rules
 - `loss` and `spoiled` are the only percentages. Any other word is refused, so that a mistyped
@@ -43,6 +44,9 @@
 - A refused entry holds out no other, and is listed with only its first fault. But overlaps are
   found before a period is applied, so an undated entry that overlaps is listed as overlapping, and
   holds out the other.
+- An entry that may go on at a later line is refused at its first word, with that line's number,
+  unless it has a fault of its own or an unknown boat. The later line is refused too, and the two
+  are never joined. Its first word has to be just the field's name, so `spoiled:` doesn't count.
 - An overlapping entry is listed with one of the entries that it overlaps.
 - After a refused line that may have been meant to name a boat (it doesn't start with `rope`, or has
   `boat` anywhere in it), entries are refused until the next good `boat` line. Such a line counts

@@ -73,6 +73,9 @@ It needs at least one weight.
 | `loss 15% of wet` | Wet minus drained, as a share `of wet` or `of drained` |
 | `spoiled 4% of drained` | The share spoiled by other growth, `of wet` or `of drained` |
 
+Keep an entry on one line. It's refused if the next line in its file starts with `wet`, `drained`,
+`loss` or `spoiled`, as it may when an email wraps it. Blank lines and comments between are skipped.
+
 Numbers have up to three decimals after a point, and no commas. Some crews mark thousands with a
 point, so kilograms or metres that look like `1.200` or `12.500` are refused: write `1200kg` or
 `1.2kg`. `0.750kg`, `340.125kg` and `1.200t` are read as decimals.
@@ -144,8 +147,10 @@ Proved, for every input:
   loss true, to the nearest gram. An accepted entry is never heavier drained than wet.
 - **Spoilage.** It's worked out from the weight that it names, to the nearest gram.
 - **Good entries.** An entry is accepted exactly when it follows the notation, its figures keep the
-  rules in NOTES.md and aren't too large to hold, and its boat is known. Which characters a line or
-  a rope's name may have is only tested.
+  rules in NOTES.md and aren't too large to hold, its boat is known, and it isn't wrapped. Which
+  characters a line or a rope's name may have is only tested.
+- **Wrapped entries.** No entry is accepted if the first word of the next line that has any, in its
+  own file, is `wet`, `drained`, `loss` or `spoiled`.
 - **Nothing goes missing.** Each line that has words names a boat, gives a date, or becomes exactly
   one accepted entry or one refusal, with its file and line. No well-written span, weight or
   percentage is taken for a part of a boat's name. A badly written one can be, as NOTES.md shows.
@@ -172,8 +177,8 @@ Proved, for every input:
   drained row. The rows add up to the table's last line.
 - **Pay.** In a run, each counted entry is paid for once, to its own boat, on the one weight that "A
   week's pay" gives it. Wet and drained sums stay apart, and the boats add up to `All boats`. The
-  spoilage that an entry gives, rounded to the gram, is never paid for. **Spoilage on another line
-  or in a comment isn't taken off.**
+  spoilage that an entry gives, rounded to the gram, is never paid for. **Spoilage in a comment
+  isn't taken off, and nor is any on another line, unless that gets the entry refused.**
 
 The last four rules share two limits:
 - Deciding which spellings name the same rope or boat is only tested. "What it can't catch" says

@@ -76,10 +76,11 @@ fn credit(file: Str, file_index: Int, take all: List<Line>) -> Tally {
   // No entry is kept if some of its figures may be on a later line.
   claim every entry in result.entries { not may_go_on(old all, entry.place.line - 1) }
 
-  // A refusal is at its line's mistake, or else is of a cut with no boat in force.
+  // A refusal is at its line's mistake, or else is of a cut that has no boat in force or may go on.
   claim every refusal in result.refusals { is_explained(refusal, file, old all) }
 
   spec given = all
+  wraps = List.filled_by(all.size, at => wrapped_onto(all, at))
   var tally = Tally {}, boat = Boat.not_named, date: Date? = none
   for index, line in take all {
     invariant every i in 0..given.size {
@@ -102,6 +103,10 @@ fn credit(file: Str, file_index: Int, take all: List<Line>) -> Tally {
         if boat is not :named(_) and cut.mentions_date() { date = none }
         place = Place { file, file_index, line: number, column: cut.column }
         match boat {
+          :named(_) if wraps[index] is some(later) => {
+            reason = "this entry may go on at line {later + 1}; put it all on one line"
+            tally.refusals.push(Refusal { place, reason })
+          }
           :named(name) => {
             Cut { rope, span, crop, .. } = take cut
             tally.entries.push(Entry { place, boat: name, date, rope, span, crop })
@@ -127,6 +132,13 @@ fn credit(file: Str, file_index: Int, take all: List<Line>) -> Tally {
   }
 
   tally
+}
+
+// Where the cut at `at` may go on, as it does if an email has wrapped its line.
+fn wrapped_onto(all: [Line], at: Size) -> Int? {
+  if all[at] is not :cut(_) { return none }
+  later = at + 1 + try all[at + 1..].find_where(line => line is not :blank)
+  if all[later] is :stray_field(_) { later } else { none }
 }
 
 const no_boat_yet = `no boat is named yet; put a line such as "boat Tern" above this one`
@@ -202,7 +214,8 @@ spec fn is_explained(refusal: Refusal, file: Str, all: [Line]) -> Bool {
   refusal.place.file == file and match line {
     :bad_cut(mistake) | :maybe_date(mistake) | :maybe_boat(mistake) | :stray_field(mistake) =>
       refusal.place.column == mistake.column and refusal.reason == mistake.reason
-    :cut(cut) => refusal.place.column == cut.column and boat_in_force(all, at) is none
+    :cut(cut) =>
+      refusal.place.column == cut.column and (boat_in_force(all, at) is none or may_go_on(all, at))
     :blank | :boat(_) | :date(_) => false
   }
 }

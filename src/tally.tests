@@ -241,6 +241,22 @@ test "wherever an entry is wrapped, no part of it is accepted" {
   }
 }
 
+test "a wrapped entry with no boat keeps that reason" {
+  expect read_files(["{any_cut}\nloss 5% of wet"]).reasons()[0]
+    == `f1:1:1 no boat is named yet; put a line such as "boat Tern" above this one`
+}
+
+test "any other line leaves the entry above it alone" {
+  next = each(
+    "spoiled: 40% of wet",
+    "and spoiled 40% of wet",
+    "40% of wet",
+    "# wet",
+    "date 2027-04-12\nwet",
+  )
+  expect read_files(["boat Tern\n{any_cut}\n{next}"]).credits() == ["f1:2:1 Tern A1"]
+}
+
 // Each of these is two_boats with a comment, and only `mark` between that and the next line.
 fn with_comment_before_each_line(mark: Char) -> List<Text> {
   lines = two_boats.lines()

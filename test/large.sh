@@ -58,3 +58,16 @@ awk -v n=$entries 'BEGIN {
 }' | "$PROGRAM" --regrowth 15000 > out 2> err || code=$?
 [ $code = 1 ]
 [ "$(grep -c ' overlaps ' out)" = $entries ]
+
+# Every entry is wrapped, and the last has a long run of blank lines before the rest of it.
+code=0
+awk -v n=$entries 'BEGIN {
+  for (i = 0; i < n; i++) {
+    print "boat Tern\nrope R" i " 0-1m wet 1kg"
+    if (i == n - 1) for (j = 0; j < n; j++) print ""
+    print "spoiled 40% of wet"
+  }
+}' | "$PROGRAM" --pay > out 2> err || code=$?
+[ $code = 1 ]
+grep -q '^Entries: 0 counted, 400000 refused, 0 overlapping$' out
+grep -q '^stdin:599999:1: this entry may go on at line 800000; ' out
