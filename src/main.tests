@@ -1379,6 +1379,32 @@ test "an entry keeps a reason of its own, and doesn't go on at any other line or
   expect_report([("tern.tally", tern_tally), ("skua.tally", skua_tally)], 1, report, "--pay")
 }
 
+test "a wrong word after a percentage's of is refused at that word" with scenarios {
+  input = """
+    boat Tern
+    rope A1 0-50m wet 400kg loss 15% of wet, spoiled 4% of drained
+    rope A2 0-50m drained 340kg spoiled 4 % OF Drained.
+    rope A3 0-50m wet 400kg loss 15% of dry
+    rope A4 0-50m wet 400kg loss 15% of # wet
+    rope A5 0-50m wet 400kg loss 15% wet
+    """
+
+  report = """
+    Entries: 0 counted, 5 refused, 0 overlapping
+    Tolerance for losses, in percentage points: 0.5
+
+    Refused, and not in the totals
+    stdin:2:37: expected "wet" or "drained", but found "wet,"
+    stdin:3:44: expected "wet" or "drained", but found "Drained."
+    stdin:4:37: expected "wet" or "drained", but found "dry"
+    stdin:5:30: 15% doesn't say which weight it's a share of; add "of wet" or "of drained"
+    stdin:6:30: 15% doesn't say which weight it's a share of; add "of wet" or "of drained"
+
+    """
+
+  expect_piped_report(input, 1, report, "--pay")
+}
+
 // The rest of this file compares whole runs with a plain model, on tallies of several files that
 // have dates, damaged lines and names in several spellings. The model calls none of the program's
 // code.
