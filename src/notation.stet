@@ -301,6 +301,13 @@ fn read_share(edit line: Words) -> Share {
       and line.at == after_unit(line.all, old line.at, "%") + 2
   }
 
+  // If all is well as far as "of", and there's a word after that, then any fault is at that word.
+  claim if number_at(line.all, old line.at, "%") is not none
+      and is_word(line.all, after_unit(line.all, old line.at, "%"), "of")
+      and line.all.get(after_unit(line.all, old line.at, "%") + 1) is some(basis) {
+    succeeds or fails Mistake { column: basis.column, .. }
+  }
+
   wanted = "a percentage such as 15% of wet"
   word = line.demand(wanted)
   digits = with_unit(edit line, word, "%") else fail word.unexpected(wanted)

@@ -201,6 +201,20 @@ test "a percentage has to say which weight it's a share of" {
     == `23: 15% doesn't say which weight it's a share of; add "of wet" or "of drained"`
 }
 
+test "a wrong word after of is pointed at, and quoted as it was written" {
+  start = each("rope A1 0-50m loss 15% of ", "rope Å1 0-50m wet 4kg SPOILED 4 %  Of\t")
+  rest = each("", " wet 400kg", " # of wet")
+  var wrong: List<Text> = ["total", "wetter", "Drain", "of", "spoiled", "ｗｅｔ"]
+  for code in 0x21..0x7f {
+    wrong.extend(["wet{Char(u8(code))}", "{Char(u8(code))}Drained"])
+  }
+
+  for word in wrong {
+    expect mistake_in("{start}{word}{rest}")
+      == "{start.char_count() + 1}: expected \"wet\" or \"drained\", but found \"{word}\""
+  }
+}
+
 test "each mistake has its column and its reason" {
   (text, expected) = each(
     ("rope", "5: expected the rope's name, but the line ends"),
