@@ -29,6 +29,8 @@
 ## Other rules
 - `loss` and `spoiled` are the only percentages. Any other word is refused, so that a mistyped
   `loss` can't skip its check.
+- If the word after a percentage's `of` is neither `wet` nor `drained`, the refusal points at that
+  word. With no `of`, or nothing after it, it points at the percentage.
 - A weight of 0 is refused, since it more likely means "not weighed".
 - A drained weight above the wet one is refused, whatever the tolerance.
 - A loss of 100% of wet or more is refused, and so is spoilage above 100%. A loss may be above 100%

@@ -317,6 +317,7 @@ fn read_share(edit line: Words) -> Share {
   if line.accept("of") {
     if line.accept("wet") { return Share { percent, of: :wet } }
     if line.accept("drained") { return Share { percent, of: :drained } }
+    if line.next() is some(other) { fail other.unexpected("\"wet\" or \"drained\"") }
   }
 
   fail word.mistake(

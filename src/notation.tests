@@ -196,7 +196,7 @@ test "an entry is read whatever its order, case and spacing" {
 
 test "a percentage has to say which weight it's a share of" {
   field = each("loss   ", "spoiled")
-  rest = each("", "of", "of total", "wet", "wet 400kg", "drained", "# of wet", "of wetter")
+  rest = each("", "of", "wet", "wet 400kg", "drained", "# of wet", "of # wet")
   expect mistake_in("rope A1 0-50m {field} 15% {rest}")
     == `23: 15% doesn't say which weight it's a share of; add "of wet" or "of drained"`
 }
