@@ -1,9 +1,8 @@
 # Notes
 
 ## Open questions
-- **How should a boat be paid if some of its payable weights are wet and some drained?** Adding them
-  would break rule 3, and nothing says how to turn one into the other. So its line gives both sums,
-  as in `Tern: 400.000 kg wet and 340.000 kg drained`, and so does `All boats`.
+- **Should `boat Tern # 1,000 # late` be refused?** `# 1000 # late` is. But the rule for `1,000` is
+  about a comment with no letter, and this one has some. So it names Tern, as `# 1,000 late` does.
 
 ## Rules that must always hold
 1. A percentage that doesn't say whether it's of the wet or the drained weight is never accepted.
@@ -104,4 +103,5 @@
   spoilage as the tables round it. Any other is paid on its drained weight, given or worked out, or
   else on its wet weight.
 - `--pay` lists the boats as the tables by boat do, and then `All boats`. A line gives a wet or a
-  drained sum just if one of its entries is paid on that weight, even if it comes to `0.000`.
+  drained sum just if one of its entries is paid on that weight, even if it comes to `0.000`. If
+  it gives both, wet comes first.

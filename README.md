@@ -110,19 +110,27 @@ There's no list of ropes or boats, so look down each table for a row that should
 - `A1'` is A1. Give another rope other letters or digits, such as `A1b`.
 - Look-alike letters from another alphabet, such as a Cyrillic `А` for `A`, make another name. If
   two rows look the same, retype the name.
-- `boat Tern # B` names Tern, since the rest is a comment. Write `boat Tern B`.
+- Boats that differ only in a comment, such as `Tern # 2a` and `Tern # 2b`, share a pay line. Write
+  `boat Tern 2a`.
+- `Sea + Sky` and `Sea+Sky` are two boats.
+- An accent that's typed by itself can get a boat's name refused, as in `Tern 2 Ťuk`. Type the
+  accented letter as one character.
+- A remark that starts with "Boat" names a boat. Start remarks with `#`.
 - Name tallies as separate files. Joining them, as `cat` does, can lose a `boat` line in a comment,
   and its entries then go to the boat before. It also gives an undated tally the date before it.
 - With three digits before it, a point always marks decimals. Write 120,000 kg as `120t`, since
   `120.000kg` is 120 kg.
 
+Nothing notices a wild weight, such as `340t` for `340kg`, an empty or cut-short file, or spoilage
+in a comment. The last of a repeated option wins.
+
 **A date that's mistyped as another real day isn't caught,** such as `2027-12-04` for `2027-04-12`.
 Its entries are paid in the wrong period, or in none that you run, and a span that was written twice
 can pass for a second cut. Now and then, run the season with no period, and look down its dates.
-- A date in a boat's name is only refused if it's written like `2027-04-12`, or starts with a digit
-  and follows the word `date`. So `boat Skua 13/04/2027`, `boat Skua date: 13/04/2027` and
-  `boat Skua date April 13` each name a boat of its own, and the entries below keep the date above.
-  They also keep it after a date in a comment, which isn't read.
+- A date in a boat's name is only refused if it's written like `2027-04-12` in ASCII, or starts
+  with a digit and follows the word `date`. So `boat Skua 13/04/2027`, `boat Skua date: 13/04/2027`
+  and `boat Skua date April 13` each name a boat of its own, and the entries below keep the date
+  above. They also keep it after `boat Skua # date 2027-04-13`, since a comment gives no date.
 - Nothing records what was paid. A tally that comes in late or is corrected can change a week that
   you've paid, so run that week again and compare.
 
@@ -154,11 +162,11 @@ Proved, for every input:
 - **Nothing goes missing.** Each line that has words names a boat, gives a date, or becomes exactly
   one accepted entry or one refusal, with its file and line. No well-written span, weight or
   percentage is taken for a part of a boat's name. A badly written one can be, as NOTES.md shows.
-  That one in another script's digits or in full-width letters is caught too is only tested.
+  Catching one in another script's digits or in full-width letters is only tested.
 - **Boats.** An entry goes to the nearest good `boat` line above it in its own file. Its boat is
   unknown just when there's no such line, or a refused line between them puts the boat in doubt.
   Any refused line does that, unless it starts with `rope` and has no `boat` in it. That a
-  well-written `boat` line is never refused is only tested.
+  well-written `boat` line is never refused is only tested, and so is refusing one for its comment.
 - **Dates.** An entry has the date of the nearest good `date` line above it in its own file. It's
   undated just when there's no such line, or a refused line between them puts the boat in doubt or
   has `date` in it. In a boat's name, the word after `date` never starts with a digit. Recognizing
@@ -178,7 +186,7 @@ Proved, for every input:
 - **Pay.** In a run, each counted entry is paid for once, to its own boat, on the one weight that "A
   week's pay" gives it. Wet and drained sums stay apart, and the boats add up to `All boats`. The
   spoilage that an entry gives, rounded to the gram, is never paid for. **Spoilage in a comment
-  isn't taken off, and nor is any on another line, unless that gets the entry refused.**
+  or on another line isn't taken off,** and only holds the entry back as "Wrapped entries" says.
 
 The last four rules share two limits:
 - Deciding which spellings name the same rope or boat is only tested. "What it can't catch" says

@@ -1405,6 +1405,55 @@ test "a wrong word after a percentage's of is refused at that word" with scenari
   expect_piped_report(input, 1, report, "--pay")
 }
 
+test "a boat with both wet and drained pay gets both sums on one line, wet first" with scenarios {
+  input = """
+    boat Tern
+    rope A1 0-50m drained 340kg
+    rope A2 0-50m wet 400kg
+    boat Skua
+    rope B1 0-50m wet 500kg spoiled 10% of wet
+    """
+
+  report = """
+    Entries: 3 counted, 0 refused, 0 overlapping
+    Tolerance for losses, in percentage points: 0.5
+
+    Wet weight by rope
+    Rope       Entries  Length m   Wet kg  Worked out kg  Spoiled kg
+    A1          0 of 1         -        -              -           -
+    A2          1 of 1    50.000  400.000          0.000       0.000
+    B1          1 of 1    50.000  500.000          0.000      50.000
+    All ropes   2 of 3   100.000  900.000          0.000      50.000
+
+    Drained weight by rope
+    Rope       Entries  Length m  Drained kg  Worked out kg  Spoiled kg
+    A1          1 of 1    50.000     340.000          0.000       0.000
+    A2          0 of 1         -           -              -           -
+    B1          0 of 1         -           -              -           -
+    All ropes   1 of 3    50.000     340.000          0.000       0.000
+
+    Wet weight by boat
+    Boat       Entries  Length m   Wet kg  Worked out kg  Spoiled kg
+    Skua        1 of 1    50.000  500.000          0.000      50.000
+    Tern        1 of 2    50.000  400.000          0.000       0.000
+    All boats   2 of 3   100.000  900.000          0.000      50.000
+
+    Drained weight by boat
+    Boat       Entries  Length m  Drained kg  Worked out kg  Spoiled kg
+    Skua        0 of 1         -           -              -           -
+    Tern        1 of 2    50.000     340.000          0.000       0.000
+    All boats   1 of 3    50.000     340.000          0.000       0.000
+
+    Weight to pay for
+    Skua: 450.000 kg wet
+    Tern: 400.000 kg wet and 340.000 kg drained
+    All boats: 850.000 kg wet and 340.000 kg drained
+
+    """
+
+  expect_piped_report(input, 0, report, "--pay")
+}
+
 // The rest of this file compares whole runs with a plain model, on tallies of several files that
 // have dates, damaged lines and names in several spellings. The model calls none of the program's
 // code.

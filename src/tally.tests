@@ -432,6 +432,12 @@ test "names have the limits that README.md gives" {
   expect is_one_rope("A1", "A1'") and not is_one_rope("A1", "A1b")
   expect not is_one_rope("A1", "\u{410}1")
   expect is_one_boat("Tern", "Tern # B") and not is_one_boat("Tern", "Tern B")
+  expect is_one_boat("Tern # 2a", "Tern # 2b") and not is_one_boat("Tern 2a", "Tern 2b")
+  expect not is_one_boat("Sea + Sky", "Sea+Sky")
+  expect read_files(["boat Tern 2 T\u{30c}uk", "boat Tern 2 \u{164}uk"]).refusals
+      .map(refusal => refusal.place.file)
+    == ["f1"]
+  expect read_files(["Boat was late\n{any_cut}"]).credits() == ["f1:2:1 was late A1"]
 }
 
 fn Tally.datings(self) -> List<Text> {
@@ -537,6 +543,7 @@ test "dates have the limits that README.md gives" {
   (line, dating) = each(
     ("boat Skua 13/04/2027", "Skua 13/04/2027 2027-04-12"),
     ("boat Skua date: 13/04/2027", "Skua date: 13/04/2027 2027-04-12"),
+    ("boat Skua ２０２７-０４-１３", "Skua ２０２７-０４-１３ 2027-04-12"),
     ("boat Skua date April 13", "Skua date April 13 2027-04-12"),
     ("boat Skua # date 2027-04-13", "Skua 2027-04-12"),
     ("date 2027-12-04", "Tern 2027-12-04"),
