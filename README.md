@@ -161,8 +161,9 @@ Proved, for every input:
   own file, is `wet`, `drained`, `loss` or `spoiled`.
 - **Nothing goes missing.** Each line that has words names a boat, gives a date, or becomes exactly
   one accepted entry or one refusal, with its file and line. No well-written span, weight or
-  percentage is taken for a part of a boat's name. A badly written one can be, as NOTES.md shows.
-  Catching one in another script's digits or in full-width letters is only tested.
+  percentage is taken for a part of a boat's name. A badly written one can be, as in
+  `boat Skua A2 0-50 400kgs`. Catching one in another script's digits or in full-width letters is
+  only tested.
 - **Boats.** An entry goes to the nearest good `boat` line above it in its own file. Its boat is
   unknown just when there's no such line, or a refused line between them puts the boat in doubt.
   Any refused line does that, unless it starts with `rope` and has no `boat` in it. That a
