@@ -2,7 +2,7 @@
 // lines and names in several spellings. The model calls none of the program's code.
 import server/scenarios { CommandResult, run_command }
 import ../main { with_tool }
-import ./helpers { section }
+import ./helpers { section, weights }
 
 table Spelling | text: Str | means: Str {
   plain        | "A1"      | "a1"
@@ -17,20 +17,20 @@ table Spelling | text: Str | means: Str {
   all_parted   | "n:w-01"  | "nw1"
 }
 
-table BoatLine | text: Str                          | names: Str? {
-  tern         | "boat Tern"                        | "tern"
-  tern_again   | " BOAT tern: # late"               | "tern"
-  skua         | "boat Skua"                        | "skua"
-  skua_again   | "\u{feff}boat SKUA"                | "skua"
-  anns         | "boat Anns"                        | "anns"
-  anns_again   | "boat Ann's"                       | "anns"
-  misspelled   | "baot Skua"                        | none
-  with_entry   | "boat Skua A2 0-50m wet 400kg"     | none
-  after_entry  | "rope A2 0-50m wet 400kgboat Skua" | none
-  with_date    | "boat Skua 2027-04-02"             | none
-  other_date   | "boat Skua Date 2/4/2027"          | none
-  bad_date     | "date 2027-04-31"                  | none
-  remark       | "wetter than usual"                | none
+table BoatLine | text: Str                          | spelling: Str? | names: Str? {
+  tern         | "boat Tern"                        | "Tern"         | "tern"
+  tern_again   | " BOAT tern: # late"               | "tern:"        | "tern"
+  skua         | "boat Skua"                        | "Skua"         | "skua"
+  skua_again   | "\u{feff}boat SKUA"                | "SKUA"         | "skua"
+  anns         | "boat Anns"                        | "Anns"         | "anns"
+  anns_again   | "boat Ann's"                       | "Ann's"        | "anns"
+  misspelled   | "baot Skua"                        | none           | none
+  with_entry   | "boat Skua A2 0-50m wet 400kg"     | none           | none
+  after_entry  | "rope A2 0-50m wet 400kgboat Skua" | none           | none
+  with_date    | "boat Skua 2027-04-02"             | none           | none
+  other_date   | "boat Skua Date 2/4/2027"          | none           | none
+  bad_date     | "date 2027-04-31"                  | none           | none
+  remark       | "wetter than usual"                | none           | none
 }
 
 table Filler | text: Str                      | is_refused: Bool {
@@ -153,43 +153,44 @@ fn places_in(report: Str, title: Str) -> List<Text> {
   section(report, title).map(line => line.split(':').list()[..2].join(":"))
 }
 
-// Each row's name, without what Spelling and BoatLine add to it, and its weight in kg. That leaves
-// 22741 of the date 2027-04-01.
-fn weights_in(report: Str, title: Str) -> Map<Text, Text> {
-  var weights = Map<Text, Text>()
-  for row in section(report, title) {
-    cells = row.words().list()
-    var name = cells[0].lower_ascii().replace("⑴", "1")
-    for added in [":", ",", "-", "'", "0"] { name = name.replace(added, "") }
-    if name[..] is "rope" | "boat" | "date" { continue }
-    expect not weights.has(name)
-    weights[name] = cells[cells.size - 3].replace(",", "")
-  }
-
-  weights
+// The model's name for a rope or a boat, in any of its spellings. Any other label is left as it is.
+fn meaning_of(label: Str) -> Text {
+  if Spelling.all.first_where(rope => rope.text == label) is some(rope) { return rope.means }
+  BoatLine.all.first_where(line => line.spelling == label)?.names else label
 }
 
-// Likewise for the weights to pay for, which are all wet here.
+// Nothing may have two rows, however they're spelled.
+fn by_meaning(rows: [(Text, Text)]) -> Map<Text, Text> {
+  found = Map.of(rows, ((label, weight)) => (meaning_of(label), weight))
+  expect found.size == rows.size
+  found
+}
+
+fn weights_in(report: Str, title: Str) -> Map<Text, Text> { by_meaning(weights(report, title)) }
+
+// The weights to pay for are all wet here.
 fn pay_in(report: Str) -> Map<Text, Text> {
-  var weights = Map<Text, Text>()
-  for line in section(report, "Weight to pay for") {
-    [boat, .., kg, "kg", "wet"] = line.words().list() else panic("not a wet weight")
-    name = boat.lower_ascii().replace(":", "").replace("'", "")
-    expect not weights.has(name)
-    weights[name] = kg.replace(",", "")
-  }
+  lines = section(report, "Weight to pay for").map(line => {
+    (boat, some(sum)) = line.cut_last(':') else panic("not a pay line")
+    [kg, "kg", "wet"] = sum.words().list() else panic("not a wet weight")
+    ("{boat}", "{kg}")
+  })
 
-  weights
+  by_meaning(lines)
 }
 
-fn model_weights(counted: [ModelCut], name_in: fn(ModelCut) -> Text) -> Map<Text, Text> {
+fn model_weights(
+  counted: [ModelCut],
+  last_row: Str,
+  name_in: fn(ModelCut) -> Text,
+) -> Map<Text, Text> {
   var sums = Map<Text, Int>()
   for cut in counted {
     sums.get_or_insert(name_in(cut), 0) += cut.kg
-    sums.get_or_insert("all", 0) += cut.kg
+    sums.get_or_insert(last_row, 0) += cut.kg
   }
 
-  Map.of_pairs(sums.map((name, kg) => (name, "{kg}.000")))
+  Map.of_pairs(sums.map((name, kg) => (name, "{kg.with_commas()}.000")))
 }
 
 // Writes the model's files, and runs the tool on them.
@@ -234,12 +235,14 @@ fn Model.expect_run(self, asked: Asked) {
       + if has_period { ", {outside} outside the period" } else { "" }
   expect places_in(run.stdout, "Refused") == @places.filter(place => refused.has(place))
   expect places_in(run.stdout, "Overlapping").sorted() == held_out.sorted()
-  expect weights_in(run.stdout, "Wet weight by rope") == model_weights(counted, cut => cut.rope)
-  expect weights_in(run.stdout, "Wet weight by boat") == model_weights(counted, cut => cut.boat)
-  expect pay_in(run.stdout)
-    == if asked.pay { model_weights(counted, cut => cut.boat) } else { Map<Text, Text>() }
 
-  by_date = model_weights(counted, cut => cut.day.map(day => "2274{day}") else "undated")
+  by_rope = model_weights(counted, "All ropes", cut => cut.rope)
+  by_boat = model_weights(counted, "All boats", cut => cut.boat)
+  by_date =
+    model_weights(counted, "All dates", cut => cut.day.map(day => in_april(day)) else "Undated")
+  expect weights_in(run.stdout, "Wet weight by rope") == by_rope
+  expect weights_in(run.stdout, "Wet weight by boat") == by_boat
+  expect pay_in(run.stdout) == if asked.pay { by_boat } else { Map<Text, Text>() }
   expect weights_in(run.stdout, "Wet weight by date")
     == if counted.any(cut => cut.day is not none) { by_date } else { Map<Text, Text>() }
 }
@@ -268,8 +271,8 @@ type Season = List<(AprilDay, Spelling, Start)> where it.size <= 12
 
 // Each weight is a power of two, so a total says just which cuts are in it.
 fn Model.paid(self, asked: Asked) -> Int {
-  total = weights_in(@run(asked).stdout, "Wet weight by boat").get("all") else return 0
-  total.trim_suffix(".000").to_int() else panic("not a weight")
+  total = weights_in(@run(asked).stdout, "Wet weight by boat").get("All boats") else return 0
+  total.trim_suffix(".000").replace(",", "").to_int() else panic("not a weight")
 }
 
 test "paying day by day pays for each of the season's cuts once" (
