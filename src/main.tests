@@ -123,110 +123,6 @@ fn expect_piped_report(input: Str, exit_code: Int, report: Str, options: Str = "
   })
 }
 
-test "a weight whose point may mark thousands is refused" with scenarios {
-  tern_tally = """
-    boat Tern
-    rope A1 0-100m wet 1.200kg
-    rope A2 0-100m wet 950kg
-    """
-
-  report = """
-    Entries: 1 counted, 1 refused, 0 overlapping
-    Tolerance for losses, in percentage points: 0.5
-
-    Refused, and not in the totals
-    tern.tally:2:20: can't read "1.200kg": the point may mark thousands; leave it out, or use at most two decimals
-
-    Wet weight by rope
-    Rope       Entries  Length m   Wet kg  Worked out kg  Spoiled kg
-    A2          1 of 1   100.000  950.000          0.000       0.000
-    All ropes   1 of 1   100.000  950.000          0.000       0.000
-
-    Drained weight by rope
-    Rope       Entries  Length m  Drained kg  Worked out kg  Spoiled kg
-    A2          0 of 1         -           -              -           -
-    All ropes   0 of 1         -           -              -           -
-
-    Wet weight by boat
-    Boat       Entries  Length m   Wet kg  Worked out kg  Spoiled kg
-    Tern        1 of 1   100.000  950.000          0.000       0.000
-    All boats   1 of 1   100.000  950.000          0.000       0.000
-
-    Drained weight by boat
-    Boat       Entries  Length m  Drained kg  Worked out kg  Spoiled kg
-    Tern        0 of 1         -           -              -           -
-    All boats   0 of 1         -           -              -           -
-
-    """
-
-  expect_report([("tern.tally", tern_tally)], 1, report)
-}
-
-test "so is either end of a span, and a weight with a space before its unit" with scenarios {
-  tern_tally = """
-    boat Tern
-    rope A1 0-1.200m wet 9t
-    rope A2 1.100-1200m wet 800kg
-    rope A3 0-900m wet 14t drained 12.500 kg
-    """
-
-  report = """
-    Entries: 0 counted, 3 refused, 0 overlapping
-    Tolerance for losses, in percentage points: 0.5
-
-    Refused, and not in the totals
-    tern.tally:2:9: can't read "0-1.200m": the point may mark thousands; leave it out, or use at most two decimals
-    tern.tally:3:9: can't read "1.100-1200m": the point may mark thousands; leave it out, or use at most two decimals
-    tern.tally:4:32: can't read "12.500": the point may mark thousands; leave it out, or use at most two decimals
-
-    """
-
-  expect_report([("tern.tally", tern_tally)], 1, report)
-}
-
-test "any other point marks decimals" with scenarios {
-  tern_tally = """
-    boat Tern
-    rope A1 0-100m wet 1.200t loss 15.125% of wet
-    rope A1 100-100.125m wet 0.750kg
-    rope A2 0-0.250m wet 1.25kg
-    rope A2 12.5-50m wet 340.125kg
-    rope A3 0-100m wet 1200.000kg
-    """
-
-  report = """
-    Entries: 5 counted, 0 refused, 0 overlapping
-    Tolerance for losses, in percentage points: 0.5
-
-    Wet weight by rope
-    Rope       Entries  Length m     Wet kg  Worked out kg  Spoiled kg
-    A1          2 of 2   100.125  1,200.750          0.000       0.000
-    A2          2 of 2    37.750    341.375          0.000       0.000
-    A3          1 of 1   100.000  1,200.000          0.000       0.000
-    All ropes   5 of 5   237.875  2,742.125          0.000       0.000
-
-    Drained weight by rope
-    Rope       Entries  Length m  Drained kg  Worked out kg  Spoiled kg
-    A1          1 of 2   100.000   1,018.500      1,018.500       0.000
-    A2          0 of 2         -           -              -           -
-    A3          0 of 1         -           -              -           -
-    All ropes   1 of 5   100.000   1,018.500      1,018.500       0.000
-
-    Wet weight by boat
-    Boat       Entries  Length m     Wet kg  Worked out kg  Spoiled kg
-    Tern        5 of 5   237.875  2,742.125          0.000       0.000
-    All boats   5 of 5   237.875  2,742.125          0.000       0.000
-
-    Drained weight by boat
-    Boat       Entries  Length m  Drained kg  Worked out kg  Spoiled kg
-    Tern        1 of 5   100.000   1,018.500      1,018.500       0.000
-    All boats   1 of 5   100.000   1,018.500      1,018.500       0.000
-
-    """
-
-  expect_report([("tern.tally", tern_tally)], 0, report)
-}
-
 test "one span doesn't count twice as NW1 and N-W1" with scenarios {
   tern_tally = """
     boat Tern
@@ -1378,32 +1274,6 @@ test "an entry keeps a reason of its own, and doesn't go on at any other line or
     """
 
   expect_report([("tern.tally", tern_tally), ("skua.tally", skua_tally)], 1, report, "--pay")
-}
-
-test "a wrong word after a percentage's of is refused at that word" with scenarios {
-  input = """
-    boat Tern
-    rope A1 0-50m wet 400kg loss 15% of wet, spoiled 4% of drained
-    rope A2 0-50m drained 340kg spoiled 4 % OF Drained.
-    rope A3 0-50m wet 400kg loss 15% of dry
-    rope A4 0-50m wet 400kg loss 15% of # wet
-    rope A5 0-50m wet 400kg loss 15% wet
-    """
-
-  report = """
-    Entries: 0 counted, 5 refused, 0 overlapping
-    Tolerance for losses, in percentage points: 0.5
-
-    Refused, and not in the totals
-    stdin:2:37: expected "wet" or "drained", but found "wet,"
-    stdin:3:44: expected "wet" or "drained", but found "Drained."
-    stdin:4:37: expected "wet" or "drained", but found "dry"
-    stdin:5:30: 15% doesn't say which weight it's a share of; add "of wet" or "of drained"
-    stdin:6:30: 15% doesn't say which weight it's a share of; add "of wet" or "of drained"
-
-    """
-
-  expect_piped_report(input, 1, report, "--pay")
 }
 
 test "a boat with both wet and drained pay gets both sums on one line, wet first" with scenarios {

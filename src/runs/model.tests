@@ -2,7 +2,7 @@
 // lines and names in several spellings. The model calls none of the program's code.
 import server/scenarios { CommandResult, run_command }
 import ../main { with_tool }
-import ./helpers { section, weights }
+import ./helpers { places_in, section, weights }
 
 table Spelling | text: Str | means: Str {
   plain        | "A1"      | "a1"
@@ -147,10 +147,6 @@ fn Model.is_alone(self, cut: ModelCut, regrowth: AprilDay?) -> Bool {
   on_stretch.count(
     other => other.day is none or (other.day is some(then) and (then - day).abs() < days)
   ) == 1
-}
-
-fn places_in(report: Str, title: Str) -> List<Text> {
-  section(report, title).map(line => line.split(':').list()[..2].join(":"))
 }
 
 // The model's name for a rope or a boat, in any of its spellings. Any other label is left as it is.
