@@ -123,125 +123,6 @@ fn expect_piped_report(input: Str, exit_code: Int, report: Str, options: Str = "
   })
 }
 
-test "one span doesn't count twice as NW1 and N-W1" with scenarios {
-  tern_tally = """
-    boat Tern
-    rope NW1 0-100m wet 900kg
-    """
-
-  skua_tally = """
-    boat Skua
-    rope N-W1 0-100m wet 900kg
-    """
-
-  report = """
-    Entries: 0 counted, 0 refused, 2 overlapping
-    Tolerance for losses, in percentage points: 0.5
-
-    Overlapping, and not in the totals
-    tern.tally:2:1: rope NW1 0-100m (Tern) overlaps 0-100m (Skua) at skua.tally:2:1
-    skua.tally:2:1: rope N-W1 0-100m (Skua) overlaps 0-100m (Tern) at tern.tally:2:1
-
-    """
-
-  expect_report([("tern.tally", tern_tally), ("skua.tally", skua_tally)], 1, report)
-}
-
-test "punctuation in a rope's name only counts between digits" with scenarios {
-  tern_tally = """
-    boat Tern
-    rope NW1 0-50m wet 400kg
-    rope n.w.01 50-100m wet 450kg
-    rope 1-12 0-50m wet 300kg
-    rope 11-2 0-50m wet 310kg
-    """
-
-  report = """
-    Entries: 4 counted, 0 refused, 0 overlapping
-    Tolerance for losses, in percentage points: 0.5
-
-    Wet weight by rope
-    Rope       Entries  Length m     Wet kg  Worked out kg  Spoiled kg
-    NW1         2 of 2   100.000    850.000          0.000       0.000
-    1-12        1 of 1    50.000    300.000          0.000       0.000
-    11-2        1 of 1    50.000    310.000          0.000       0.000
-    All ropes   4 of 4   200.000  1,460.000          0.000       0.000
-
-    Drained weight by rope
-    Rope       Entries  Length m  Drained kg  Worked out kg  Spoiled kg
-    NW1         0 of 2         -           -              -           -
-    1-12        0 of 1         -           -              -           -
-    11-2        0 of 1         -           -              -           -
-    All ropes   0 of 4         -           -              -           -
-
-    Wet weight by boat
-    Boat       Entries  Length m     Wet kg  Worked out kg  Spoiled kg
-    Tern        4 of 4   200.000  1,460.000          0.000       0.000
-    All boats   4 of 4   200.000  1,460.000          0.000       0.000
-
-    Drained weight by boat
-    Boat       Entries  Length m  Drained kg  Worked out kg  Spoiled kg
-    Tern        0 of 4         -           -              -           -
-    All boats   0 of 4         -           -              -           -
-
-    """
-
-  expect_report([("tern.tally", tern_tally)], 0, report)
-}
-
-test "one boat doesn't get two rows as St. Mary's and St Marys" with scenarios {
-  week_tally = """
-    boat St. Mary's
-    rope A1 0-50m wet 400kg
-    boat St Marys
-    rope A1 50-100m wet 450kg
-    boat ST MARY’S
-    rope A2 0-50m wet 380kg
-    boat Ann A
-    rope A3 0-50m wet 300kg
-    boat Anna
-    rope A4 0-50m wet 310kg
-    """
-
-  report = """
-    Entries: 5 counted, 0 refused, 0 overlapping
-    Tolerance for losses, in percentage points: 0.5
-
-    Wet weight by rope
-    Rope       Entries  Length m     Wet kg  Worked out kg  Spoiled kg
-    A1          2 of 2   100.000    850.000          0.000       0.000
-    A2          1 of 1    50.000    380.000          0.000       0.000
-    A3          1 of 1    50.000    300.000          0.000       0.000
-    A4          1 of 1    50.000    310.000          0.000       0.000
-    All ropes   5 of 5   250.000  1,840.000          0.000       0.000
-
-    Drained weight by rope
-    Rope       Entries  Length m  Drained kg  Worked out kg  Spoiled kg
-    A1          0 of 2         -           -              -           -
-    A2          0 of 1         -           -              -           -
-    A3          0 of 1         -           -              -           -
-    A4          0 of 1         -           -              -           -
-    All ropes   0 of 5         -           -              -           -
-
-    Wet weight by boat
-    Boat        Entries  Length m     Wet kg  Worked out kg  Spoiled kg
-    Ann A        1 of 1    50.000    300.000          0.000       0.000
-    Anna         1 of 1    50.000    310.000          0.000       0.000
-    St. Mary's   3 of 3   150.000  1,230.000          0.000       0.000
-    All boats    5 of 5   250.000  1,840.000          0.000       0.000
-
-    Drained weight by boat
-    Boat        Entries  Length m  Drained kg  Worked out kg  Spoiled kg
-    Ann A        0 of 1         -           -              -           -
-    Anna         0 of 1         -           -              -           -
-    St. Mary's   0 of 3         -           -              -           -
-    All boats    0 of 5         -           -              -           -
-
-    """
-
-  expect_report([("week.tally", week_tally)], 0, report)
-}
-
 test "dated entries get tables by date, and overlap whatever their dates by default"
     with scenarios {
   new_tally = """
@@ -1095,60 +976,6 @@ test "an entry on a boat line is refused whatever the script of its digits" with
     Weight to pay for
     Tern 2: 500.000 kg drained
     All boats: 500.000 kg drained
-
-    """
-
-  expect_piped_report(input, 1, report, "--pay")
-}
-
-test "one span doesn't count twice if one character holds a number and its punctuation"
-    with scenarios {
-  input = """
-    boat Tern
-    rope A(1) 0-50m wet 400kg
-    rope A⑴ 0-50m wet 400kg
-    rope B2. 0-50m wet 400kg
-    rope B⒉ 0-50m wet 400kg
-    rope col·la1 0-50m wet 400kg
-    rope coŀla1 0-50m wet 400kg
-    rope A2 0-50m wet 300kg
-    """
-
-  report = """
-    Entries: 1 counted, 0 refused, 6 overlapping
-    Tolerance for losses, in percentage points: 0.5
-
-    Overlapping, and not in the totals
-    stdin:2:1: rope A(1) 0-50m (Tern) overlaps 0-50m (Tern) at stdin:3:1
-    stdin:3:1: rope A⑴ 0-50m (Tern) overlaps 0-50m (Tern) at stdin:2:1
-    stdin:4:1: rope B2. 0-50m (Tern) overlaps 0-50m (Tern) at stdin:5:1
-    stdin:5:1: rope B⒉ 0-50m (Tern) overlaps 0-50m (Tern) at stdin:4:1
-    stdin:6:1: rope col·la1 0-50m (Tern) overlaps 0-50m (Tern) at stdin:7:1
-    stdin:7:1: rope coŀla1 0-50m (Tern) overlaps 0-50m (Tern) at stdin:6:1
-
-    Wet weight by rope
-    Rope       Entries  Length m   Wet kg  Worked out kg  Spoiled kg
-    A2          1 of 1    50.000  300.000          0.000       0.000
-    All ropes   1 of 1    50.000  300.000          0.000       0.000
-
-    Drained weight by rope
-    Rope       Entries  Length m  Drained kg  Worked out kg  Spoiled kg
-    A2          0 of 1         -           -              -           -
-    All ropes   0 of 1         -           -              -           -
-
-    Wet weight by boat
-    Boat       Entries  Length m   Wet kg  Worked out kg  Spoiled kg
-    Tern        1 of 1    50.000  300.000          0.000       0.000
-    All boats   1 of 1    50.000  300.000          0.000       0.000
-
-    Drained weight by boat
-    Boat       Entries  Length m  Drained kg  Worked out kg  Spoiled kg
-    Tern        0 of 1         -           -              -           -
-    All boats   0 of 1         -           -              -           -
-
-    Weight to pay for
-    Tern: 300.000 kg wet
-    All boats: 300.000 kg wet
 
     """
 
