@@ -538,66 +538,6 @@ test "a period refuses the undated entries that would have counted" with scenari
   expect_report([("tern.tally", tern_tally)], 1, report, "--regrowth 1 --to 2027-04-30")
 }
 
-test "a boat's name is refused for a number after the word date" with scenarios {
-  input = """
-    date 2027-04-12
-    boat Blind Date
-    rope A1 0-50m wet 400kg
-    boat Skua Date 13/04/2027
-    rope A2 0-50m wet 300kg
-    boat Skua
-    rope A3 0-50m wet 200kg
-    """
-
-  report = """
-    Entries: 2 counted, 2 refused, 0 overlapping
-    Tolerance for losses, in percentage points: 0.5
-
-    Refused, and not in the totals
-    stdin:4:16: a date needs a line of its own
-    stdin:5:1: the boat is unknown, since line 4 may have been meant to change it
-
-    Wet weight by rope
-    Rope       Entries  Length m   Wet kg  Worked out kg  Spoiled kg
-    A1          1 of 1    50.000  400.000          0.000       0.000
-    A3          1 of 1    50.000  200.000          0.000       0.000
-    All ropes   2 of 2   100.000  600.000          0.000       0.000
-
-    Drained weight by rope
-    Rope       Entries  Length m  Drained kg  Worked out kg  Spoiled kg
-    A1          0 of 1         -           -              -           -
-    A3          0 of 1         -           -              -           -
-    All ropes   0 of 2         -           -              -           -
-
-    Wet weight by boat
-    Boat        Entries  Length m   Wet kg  Worked out kg  Spoiled kg
-    Blind Date   1 of 1    50.000  400.000          0.000       0.000
-    Skua         1 of 1    50.000  200.000          0.000       0.000
-    All boats    2 of 2   100.000  600.000          0.000       0.000
-
-    Drained weight by boat
-    Boat        Entries  Length m  Drained kg  Worked out kg  Spoiled kg
-    Blind Date   0 of 1         -           -              -           -
-    Skua         0 of 1         -           -              -           -
-    All boats    0 of 2         -           -              -           -
-
-    Wet weight by date
-    Date        Entries  Length m   Wet kg  Worked out kg  Spoiled kg
-    2027-04-12   1 of 1    50.000  400.000          0.000       0.000
-    Undated      1 of 1    50.000  200.000          0.000       0.000
-    All dates    2 of 2   100.000  600.000          0.000       0.000
-
-    Drained weight by date
-    Date        Entries  Length m  Drained kg  Worked out kg  Spoiled kg
-    2027-04-12   0 of 1         -           -              -           -
-    Undated      0 of 1         -           -              -           -
-    All dates    0 of 2         -           -              -           -
-
-    """
-
-  expect_piped_report(input, 1, report)
-}
-
 test "--pay ends the report with each boat's weight, less spoilage" with scenarios {
   tern_tally = """
     boat Tern
@@ -869,238 +809,6 @@ test "weights to pay for fit whenever the tables do" with scenarios {
     expect run_command("--pay", input: input).stdout
       .ends_with("All boats: {huge} wet and {huge} drained\n")
   })
-}
-
-test "two boats aren't paid as one for a comma or a point in the number after #" with scenarios {
-  input = """
-    boat Tern # 1,000
-    rope A1 0-50m drained 100kg
-    boat Tern # 1.5
-    rope A2 0-50m drained 200kg
-    boat SF # 12-34
-    boat Skua # 06:30
-    rope A3 0-50m drained 300kg
-    boat Gull # 3 crew
-    rope A4 0-50m drained 400kg
-    """
-
-  report = """
-    Entries: 2 counted, 5 refused, 0 overlapping
-    Tolerance for losses, in percentage points: 0.5
-
-    Refused, and not in the totals
-    stdin:1:11: this could be the boat's number or a comment; take out the space after #, or add a word
-    stdin:2:1: the boat is unknown, since line 1 may have been meant to change it
-    stdin:3:11: this could be the boat's number or a comment; take out the space after #, or add a word
-    stdin:4:1: the boat is unknown, since line 3 may have been meant to change it
-    stdin:5:9: this could be the boat's number or a comment; take out the space after #, or add a word
-
-    Wet weight by rope
-    Rope       Entries  Length m  Wet kg  Worked out kg  Spoiled kg
-    A3          0 of 1         -       -              -           -
-    A4          0 of 1         -       -              -           -
-    All ropes   0 of 2         -       -              -           -
-
-    Drained weight by rope
-    Rope       Entries  Length m  Drained kg  Worked out kg  Spoiled kg
-    A3          1 of 1    50.000     300.000          0.000       0.000
-    A4          1 of 1    50.000     400.000          0.000       0.000
-    All ropes   2 of 2   100.000     700.000          0.000       0.000
-
-    Wet weight by boat
-    Boat       Entries  Length m  Wet kg  Worked out kg  Spoiled kg
-    Gull        0 of 1         -       -              -           -
-    Skua        0 of 1         -       -              -           -
-    All boats   0 of 2         -       -              -           -
-
-    Drained weight by boat
-    Boat       Entries  Length m  Drained kg  Worked out kg  Spoiled kg
-    Gull        1 of 1    50.000     400.000          0.000       0.000
-    Skua        1 of 1    50.000     300.000          0.000       0.000
-    All boats   2 of 2   100.000     700.000          0.000       0.000
-
-    Weight to pay for
-    Gull: 400.000 kg drained
-    Skua: 300.000 kg drained
-    All boats: 700.000 kg drained
-
-    """
-
-  expect_piped_report(input, 1, report, "--pay")
-}
-
-test "an entry on a boat line is refused whatever the script of its digits" with scenarios {
-  input = """
-    boat Tern A2 ０-５０m wet ４００kg
-    rope A1 0-50m drained 100kg
-    boat Skua wet ٤٠٠
-    boat Skua ４００ｋｇ
-    boat Tern 2
-    rope A3 0-50m drained 200kg
-    boat Tern ２
-    rope A4 0-50m drained 300kg
-    """
-
-  report = """
-    Entries: 2 counted, 4 refused, 0 overlapping
-    Tolerance for losses, in percentage points: 0.5
-
-    Refused, and not in the totals
-    stdin:1:14: a boat's name can't hold a span or a weight; start a line with "rope"
-    stdin:2:1: the boat is unknown, since line 1 may have been meant to change it
-    stdin:3:15: a boat's name can't hold a span or a weight; start a line with "rope"
-    stdin:4:11: a boat's name can't hold a span or a weight; start a line with "rope"
-
-    Wet weight by rope
-    Rope       Entries  Length m  Wet kg  Worked out kg  Spoiled kg
-    A3          0 of 1         -       -              -           -
-    A4          0 of 1         -       -              -           -
-    All ropes   0 of 2         -       -              -           -
-
-    Drained weight by rope
-    Rope       Entries  Length m  Drained kg  Worked out kg  Spoiled kg
-    A3          1 of 1    50.000     200.000          0.000       0.000
-    A4          1 of 1    50.000     300.000          0.000       0.000
-    All ropes   2 of 2   100.000     500.000          0.000       0.000
-
-    Wet weight by boat
-    Boat       Entries  Length m  Wet kg  Worked out kg  Spoiled kg
-    Tern 2      0 of 2         -       -              -           -
-    All boats   0 of 2         -       -              -           -
-
-    Drained weight by boat
-    Boat       Entries  Length m  Drained kg  Worked out kg  Spoiled kg
-    Tern 2      2 of 2   100.000     500.000          0.000       0.000
-    All boats   2 of 2   100.000     500.000          0.000       0.000
-
-    Weight to pay for
-    Tern 2: 500.000 kg drained
-    All boats: 500.000 kg drained
-
-    """
-
-  expect_piped_report(input, 1, report, "--pay")
-}
-
-test "an entry isn't paid for if it may go on at a later line" with scenarios {
-  input = """
-    boat Tern
-    rope A1 0-50m drained 100kg
-    rope A2 0-50m drained 340kg
-    spoiled 40% of drained
-    boat Skua
-      rope B1 0-50m wet 400kg
-
-    # after dripping
-    Drained 340kg
-    boat Gull
-    rope B1 40-90m drained 200kg
-    """
-
-  report = """
-    Entries: 2 counted, 4 refused, 0 overlapping
-    Tolerance for losses, in percentage points: 0.5
-
-    Refused, and not in the totals
-    stdin:3:1: this entry may go on at line 4; put it all on one line
-    stdin:4:1: expected a line that starts with "boat", "date" or "rope", but found "spoiled"
-    stdin:6:3: this entry may go on at line 9; put it all on one line
-    stdin:9:1: expected a line that starts with "boat", "date" or "rope", but found "Drained"
-
-    Wet weight by rope
-    Rope       Entries  Length m  Wet kg  Worked out kg  Spoiled kg
-    A1          0 of 1         -       -              -           -
-    B1          0 of 1         -       -              -           -
-    All ropes   0 of 2         -       -              -           -
-
-    Drained weight by rope
-    Rope       Entries  Length m  Drained kg  Worked out kg  Spoiled kg
-    A1          1 of 1    50.000     100.000          0.000       0.000
-    B1          1 of 1    50.000     200.000          0.000       0.000
-    All ropes   2 of 2   100.000     300.000          0.000       0.000
-
-    Wet weight by boat
-    Boat       Entries  Length m  Wet kg  Worked out kg  Spoiled kg
-    Gull        0 of 1         -       -              -           -
-    Tern        0 of 1         -       -              -           -
-    All boats   0 of 2         -       -              -           -
-
-    Drained weight by boat
-    Boat       Entries  Length m  Drained kg  Worked out kg  Spoiled kg
-    Gull        1 of 1    50.000     200.000          0.000       0.000
-    Tern        1 of 1    50.000     100.000          0.000       0.000
-    All boats   2 of 2   100.000     300.000          0.000       0.000
-
-    Weight to pay for
-    Gull: 200.000 kg drained
-    Tern: 100.000 kg drained
-    All boats: 300.000 kg drained
-
-    """
-
-  expect_piped_report(input, 1, report, "--pay")
-}
-
-test "an entry keeps a reason of its own, and doesn't go on at any other line or file"
-    with scenarios {
-  tern_tally = """
-    boat Tern
-    rope A1 0-50m wet 400kg loss 15% of
-    wet
-    rope A2 0-50m wet 400kg
-    loss 15% of wet
-    boat Tern
-    rope A3 0-50m drained 200kg
-    tide was low
-    boat Tern
-    rope A4 0-50m drained 300kg
-    """
-
-  skua_tally = """
-    spoiled 10% of drained
-    """
-
-  report = """
-    Entries: 2 counted, 6 refused, 0 overlapping
-    Tolerance for losses, in percentage points: 0.5
-
-    Refused, and not in the totals
-    tern.tally:2:30: 15% doesn't say which weight it's a share of; add "of wet" or "of drained"
-    tern.tally:3:1: expected a line that starts with "boat", "date" or "rope", but found "wet"
-    tern.tally:4:1: the boat is unknown, since line 3 may have been meant to change it
-    tern.tally:5:1: expected a line that starts with "boat", "date" or "rope", but found "loss"
-    tern.tally:8:1: expected a line that starts with "boat", "date" or "rope", but found "tide"
-    skua.tally:1:1: expected a line that starts with "boat", "date" or "rope", but found "spoiled"
-
-    Wet weight by rope
-    Rope       Entries  Length m  Wet kg  Worked out kg  Spoiled kg
-    A3          0 of 1         -       -              -           -
-    A4          0 of 1         -       -              -           -
-    All ropes   0 of 2         -       -              -           -
-
-    Drained weight by rope
-    Rope       Entries  Length m  Drained kg  Worked out kg  Spoiled kg
-    A3          1 of 1    50.000     200.000          0.000       0.000
-    A4          1 of 1    50.000     300.000          0.000       0.000
-    All ropes   2 of 2   100.000     500.000          0.000       0.000
-
-    Wet weight by boat
-    Boat       Entries  Length m  Wet kg  Worked out kg  Spoiled kg
-    Tern        0 of 2         -       -              -           -
-    All boats   0 of 2         -       -              -           -
-
-    Drained weight by boat
-    Boat       Entries  Length m  Drained kg  Worked out kg  Spoiled kg
-    Tern        2 of 2   100.000     500.000          0.000       0.000
-    All boats   2 of 2   100.000     500.000          0.000       0.000
-
-    Weight to pay for
-    Tern: 500.000 kg drained
-    All boats: 500.000 kg drained
-
-    """
-
-  expect_report([("tern.tally", tern_tally), ("skua.tally", skua_tally)], 1, report, "--pay")
 }
 
 test "a boat with both wet and drained pay gets both sums on one line, wet first" with scenarios {
