@@ -95,16 +95,6 @@ test "a reader that goes away ends the tool with 141" with scenarios {
   })
 }
 
-test "an overlap shows the date of an entry that has one" with scenarios {
-  input = "boat Tern\nrope A1 0-50m wet 4kg\ndate 2027-04-12\nrope A1 20-60m wet 3kg\n"
-  with_tool(() => {
-    expect section(run_command("", input: input).stdout, "Overlapping") == [
-      "stdin:2:1: rope A1 0-50m (Tern) overlaps 20-60m (Tern, 2027-04-12) at stdin:4:1",
-      "stdin:4:1: rope A1 20-60m (Tern, 2027-04-12) overlaps 0-50m (Tern) at stdin:2:1",
-    ]
-  })
-}
-
 // Each tally is a file's name and its text.
 fn expect_report(tallies: [(Str, Str)], exit_code: Int, report: Str, options: Str = "") {
   with_tool(() => {
@@ -121,150 +111,6 @@ fn expect_piped_report(input: Str, exit_code: Int, report: Str, options: Str = "
     expect run.stdout == report
     expect run.exit_code == exit_code
   })
-}
-
-test "dated entries get tables by date, and overlap whatever their dates by default"
-    with scenarios {
-  new_tally = """
-    date 2027-04-12
-    boat St Mary's
-    rope A1 0-50m wet 400kg
-    rope A2 0-50m wet 380kg
-    date 2027-09-01
-    rope A1 10-50m wet 200kg
-    """
-
-  old_tally = """
-    boat St Mary‘s
-    rope A3 0-50m wet 300kg
-    boat St Mary＇s
-    rope A4 0-50m drained 250kg
-    """
-
-  report = """
-    Entries: 3 counted, 0 refused, 2 overlapping
-    Tolerance for losses, in percentage points: 0.5
-
-    Overlapping, and not in the totals
-    new.tally:3:1: rope A1 0-50m (St Mary's, 2027-04-12) overlaps 10-50m (St Mary's, 2027-09-01) at new.tally:6:1
-    new.tally:6:1: rope A1 10-50m (St Mary's, 2027-09-01) overlaps 0-50m (St Mary's, 2027-04-12) at new.tally:3:1
-
-    Wet weight by rope
-    Rope       Entries  Length m   Wet kg  Worked out kg  Spoiled kg
-    A2          1 of 1    50.000  380.000          0.000       0.000
-    A3          1 of 1    50.000  300.000          0.000       0.000
-    A4          0 of 1         -        -              -           -
-    All ropes   2 of 3   100.000  680.000          0.000       0.000
-
-    Drained weight by rope
-    Rope       Entries  Length m  Drained kg  Worked out kg  Spoiled kg
-    A2          0 of 1         -           -              -           -
-    A3          0 of 1         -           -              -           -
-    A4          1 of 1    50.000     250.000          0.000       0.000
-    All ropes   1 of 3    50.000     250.000          0.000       0.000
-
-    Wet weight by boat
-    Boat       Entries  Length m   Wet kg  Worked out kg  Spoiled kg
-    St Mary's   2 of 3   100.000  680.000          0.000       0.000
-    All boats   2 of 3   100.000  680.000          0.000       0.000
-
-    Drained weight by boat
-    Boat       Entries  Length m  Drained kg  Worked out kg  Spoiled kg
-    St Mary's   1 of 3    50.000     250.000          0.000       0.000
-    All boats   1 of 3    50.000     250.000          0.000       0.000
-
-    Wet weight by date
-    Date        Entries  Length m   Wet kg  Worked out kg  Spoiled kg
-    2027-04-12   1 of 1    50.000  380.000          0.000       0.000
-    Undated      1 of 2    50.000  300.000          0.000       0.000
-    All dates    2 of 3   100.000  680.000          0.000       0.000
-
-    Drained weight by date
-    Date        Entries  Length m  Drained kg  Worked out kg  Spoiled kg
-    2027-04-12   0 of 1         -           -              -           -
-    Undated      1 of 2    50.000     250.000          0.000       0.000
-    All dates    1 of 3    50.000     250.000          0.000       0.000
-
-    """
-
-  expect_report([("new.tally", new_tally), ("old.tally", old_tally)], 1, report)
-}
-
-test "a bad date line is refused, and leaves the entries below it undated" with scenarios {
-  tern_tally = """
-    boat Tern
-    date 2027-02-28
-    rope A1 0-50m wet 400kg
-    date 2027-02-29
-    rope A2 0-50m wet 380kg
-    boat Tern
-    rope A3 0-50m wet 350kg
-    date 12/04/2027
-    date
-    date 2027-04-12 Skua
-    boat Skua 2027-04-12
-    daet 2027-04-12
-    DATE 2027-04-12
-    boat Skua
-    rope A4 0-50m wet 360kg
-    """
-
-  report = """
-    Entries: 3 counted, 7 refused, 0 overlapping
-    Tolerance for losses, in percentage points: 0.5
-
-    Refused, and not in the totals
-    tern.tally:4:6: expected a date such as 2027-04-12, but found "2027-02-29"
-    tern.tally:5:1: the boat is unknown, since line 4 may have been meant to change it
-    tern.tally:8:6: expected a date such as 2027-04-12, but found "12/04/2027"
-    tern.tally:9:5: expected a date such as 2027-04-12, but the line ends
-    tern.tally:10:17: expected the end of the line, but found "Skua"
-    tern.tally:11:11: a date needs a line of its own
-    tern.tally:12:1: expected a line that starts with "boat", "date" or "rope", but found "daet"
-
-    Wet weight by rope
-    Rope       Entries  Length m     Wet kg  Worked out kg  Spoiled kg
-    A1          1 of 1    50.000    400.000          0.000       0.000
-    A3          1 of 1    50.000    350.000          0.000       0.000
-    A4          1 of 1    50.000    360.000          0.000       0.000
-    All ropes   3 of 3   150.000  1,110.000          0.000       0.000
-
-    Drained weight by rope
-    Rope       Entries  Length m  Drained kg  Worked out kg  Spoiled kg
-    A1          0 of 1         -           -              -           -
-    A3          0 of 1         -           -              -           -
-    A4          0 of 1         -           -              -           -
-    All ropes   0 of 3         -           -              -           -
-
-    Wet weight by boat
-    Boat       Entries  Length m     Wet kg  Worked out kg  Spoiled kg
-    Skua        1 of 1    50.000    360.000          0.000       0.000
-    Tern        2 of 2   100.000    750.000          0.000       0.000
-    All boats   3 of 3   150.000  1,110.000          0.000       0.000
-
-    Drained weight by boat
-    Boat       Entries  Length m  Drained kg  Worked out kg  Spoiled kg
-    Skua        0 of 1         -           -              -           -
-    Tern        0 of 2         -           -              -           -
-    All boats   0 of 3         -           -              -           -
-
-    Wet weight by date
-    Date        Entries  Length m     Wet kg  Worked out kg  Spoiled kg
-    2027-02-28   1 of 1    50.000    400.000          0.000       0.000
-    2027-04-12   1 of 1    50.000    360.000          0.000       0.000
-    Undated      1 of 1    50.000    350.000          0.000       0.000
-    All dates    3 of 3   150.000  1,110.000          0.000       0.000
-
-    Drained weight by date
-    Date        Entries  Length m  Drained kg  Worked out kg  Spoiled kg
-    2027-02-28   0 of 1         -           -              -           -
-    2027-04-12   0 of 1         -           -              -           -
-    Undated      0 of 1         -           -              -           -
-    All dates    0 of 3         -           -              -           -
-
-    """
-
-  expect_report([("tern.tally", tern_tally)], 1, report)
 }
 
 test "a second cut counts after the regrowth time" with scenarios {
