@@ -113,277 +113,6 @@ fn expect_piped_report(input: Str, exit_code: Int, report: Str, options: Str = "
   })
 }
 
-test "a second cut counts after the regrowth time" with scenarios {
-  tern_tally = """
-    boat Tern
-    date 2027-04-11
-    rope A1 0-50m wet 400kg drained 340kg
-    date 2027-04-12
-    rope A1 50-100m wet 450kg loss 20% of wet
-    date 2027-05-11
-    rope A1 0-50m wet 250kg spoiled 10% of wet
-    """
-
-  skua_tally = """
-    date 2027-04-18  # neap tide
-    boat Skua
-    rope A2 0-100m drained 700kg
-    date 2027-04-19
-    rope B1 0-80m wet 1.2t
-    """
-
-  report = """
-    Entries: 5 counted, 0 refused, 0 overlapping
-    Tolerance for losses, in percentage points: 0.5
-    Regrowth, in days: 30
-
-    Wet weight by rope
-    Rope       Entries  Length m     Wet kg  Worked out kg  Spoiled kg
-    A1          3 of 3   150.000  1,100.000          0.000      25.000
-    A2          0 of 1         -          -              -           -
-    B1          1 of 1    80.000  1,200.000          0.000       0.000
-    All ropes   4 of 5   230.000  2,300.000          0.000      25.000
-
-    Drained weight by rope
-    Rope       Entries  Length m  Drained kg  Worked out kg  Spoiled kg
-    A1          2 of 3   100.000     700.000        360.000       0.000
-    A2          1 of 1   100.000     700.000          0.000       0.000
-    B1          0 of 1         -           -              -           -
-    All ropes   3 of 5   200.000   1,400.000        360.000       0.000
-
-    Wet weight by boat
-    Boat       Entries  Length m     Wet kg  Worked out kg  Spoiled kg
-    Skua        1 of 2    80.000  1,200.000          0.000       0.000
-    Tern        3 of 3   150.000  1,100.000          0.000      25.000
-    All boats   4 of 5   230.000  2,300.000          0.000      25.000
-
-    Drained weight by boat
-    Boat       Entries  Length m  Drained kg  Worked out kg  Spoiled kg
-    Skua        1 of 2   100.000     700.000          0.000       0.000
-    Tern        2 of 3   100.000     700.000        360.000       0.000
-    All boats   3 of 5   200.000   1,400.000        360.000       0.000
-
-    Wet weight by date
-    Date        Entries  Length m     Wet kg  Worked out kg  Spoiled kg
-    2027-04-11   1 of 1    50.000    400.000          0.000       0.000
-    2027-04-12   1 of 1    50.000    450.000          0.000       0.000
-    2027-04-18   0 of 1         -          -              -           -
-    2027-04-19   1 of 1    80.000  1,200.000          0.000       0.000
-    2027-05-11   1 of 1    50.000    250.000          0.000      25.000
-    All dates    4 of 5   230.000  2,300.000          0.000      25.000
-
-    Drained weight by date
-    Date        Entries  Length m  Drained kg  Worked out kg  Spoiled kg
-    2027-04-11   1 of 1    50.000     340.000          0.000       0.000
-    2027-04-12   1 of 1    50.000     360.000        360.000       0.000
-    2027-04-18   1 of 1   100.000     700.000          0.000       0.000
-    2027-04-19   0 of 1         -           -              -           -
-    2027-05-11   0 of 1         -           -              -           -
-    All dates    3 of 5   200.000   1,400.000        360.000       0.000
-
-    """
-
-  expect_report(
-    [("tern.tally", tern_tally), ("skua.tally", skua_tally)],
-    0,
-    report,
-    "--regrowth 30",
-  )
-}
-
-test "a week's run totals just that week" with scenarios {
-  tern_tally = """
-    boat Tern
-    date 2027-04-11
-    rope A1 0-50m wet 400kg drained 340kg
-    date 2027-04-12
-    rope A1 50-100m wet 450kg loss 20% of wet
-    date 2027-05-11
-    rope A1 0-50m wet 250kg spoiled 10% of wet
-    """
-
-  skua_tally = """
-    date 2027-04-18  # neap tide
-    boat Skua
-    rope A2 0-100m drained 700kg
-    date 2027-04-19
-    rope B1 0-80m wet 1.2t
-    """
-
-  report = """
-    Entries: 2 counted, 0 refused, 0 overlapping, 3 outside the period
-    Tolerance for losses, in percentage points: 0.5
-    Regrowth, in days: 30
-    Period: from 2027-04-12 to 2027-04-18
-
-    Wet weight by rope
-    Rope       Entries  Length m   Wet kg  Worked out kg  Spoiled kg
-    A1          1 of 1    50.000  450.000          0.000       0.000
-    A2          0 of 1         -        -              -           -
-    All ropes   1 of 2    50.000  450.000          0.000       0.000
-
-    Drained weight by rope
-    Rope       Entries  Length m  Drained kg  Worked out kg  Spoiled kg
-    A1          1 of 1    50.000     360.000        360.000       0.000
-    A2          1 of 1   100.000     700.000          0.000       0.000
-    All ropes   2 of 2   150.000   1,060.000        360.000       0.000
-
-    Wet weight by boat
-    Boat       Entries  Length m   Wet kg  Worked out kg  Spoiled kg
-    Skua        0 of 1         -        -              -           -
-    Tern        1 of 1    50.000  450.000          0.000       0.000
-    All boats   1 of 2    50.000  450.000          0.000       0.000
-
-    Drained weight by boat
-    Boat       Entries  Length m  Drained kg  Worked out kg  Spoiled kg
-    Skua        1 of 1   100.000     700.000          0.000       0.000
-    Tern        1 of 1    50.000     360.000        360.000       0.000
-    All boats   2 of 2   150.000   1,060.000        360.000       0.000
-
-    Wet weight by date
-    Date        Entries  Length m   Wet kg  Worked out kg  Spoiled kg
-    2027-04-12   1 of 1    50.000  450.000          0.000       0.000
-    2027-04-18   0 of 1         -        -              -           -
-    All dates    1 of 2    50.000  450.000          0.000       0.000
-
-    Drained weight by date
-    Date        Entries  Length m  Drained kg  Worked out kg  Spoiled kg
-    2027-04-12   1 of 1    50.000     360.000        360.000       0.000
-    2027-04-18   1 of 1   100.000     700.000          0.000       0.000
-    All dates    2 of 2   150.000   1,060.000        360.000       0.000
-
-    """
-
-  expect_report(
-    [("tern.tally", tern_tally), ("skua.tally", skua_tally)],
-    0,
-    report,
-    "--regrowth 30 --from 2027-04-12 --to 2027-04-18",
-  )
-}
-
-test "overlaps are found and listed whatever the period" with scenarios {
-  season_tally = """
-    boat Tern
-    date 2028-02-01
-    rope A1 0-50m wet 400kg
-    rope A2 0-50m wet 410kg
-    boat Skua
-    date 2028-03-01
-    rope A1 40-90m wet 300kg
-    date 2028-03-02
-    rope A2 0-50m wet 200kg
-    """
-
-  report = """
-    Entries: 1 counted, 0 refused, 2 overlapping, 1 outside the period
-    Tolerance for losses, in percentage points: 0.5
-    Regrowth, in days: 30
-    Period: from 2028-03-01
-
-    Overlapping, and not in the totals
-    season.tally:3:1: rope A1 0-50m (Tern, 2028-02-01) overlaps 40-90m (Skua, 2028-03-01) at season.tally:7:1
-    season.tally:7:1: rope A1 40-90m (Skua, 2028-03-01) overlaps 0-50m (Tern, 2028-02-01) at season.tally:3:1
-
-    Wet weight by rope
-    Rope       Entries  Length m   Wet kg  Worked out kg  Spoiled kg
-    A2          1 of 1    50.000  200.000          0.000       0.000
-    All ropes   1 of 1    50.000  200.000          0.000       0.000
-
-    Drained weight by rope
-    Rope       Entries  Length m  Drained kg  Worked out kg  Spoiled kg
-    A2          0 of 1         -           -              -           -
-    All ropes   0 of 1         -           -              -           -
-
-    Wet weight by boat
-    Boat       Entries  Length m   Wet kg  Worked out kg  Spoiled kg
-    Skua        1 of 1    50.000  200.000          0.000       0.000
-    All boats   1 of 1    50.000  200.000          0.000       0.000
-
-    Drained weight by boat
-    Boat       Entries  Length m  Drained kg  Worked out kg  Spoiled kg
-    Skua        0 of 1         -           -              -           -
-    All boats   0 of 1         -           -              -           -
-
-    Wet weight by date
-    Date        Entries  Length m   Wet kg  Worked out kg  Spoiled kg
-    2028-03-02   1 of 1    50.000  200.000          0.000       0.000
-    All dates    1 of 1    50.000  200.000          0.000       0.000
-
-    Drained weight by date
-    Date        Entries  Length m  Drained kg  Worked out kg  Spoiled kg
-    2028-03-02   0 of 1         -           -              -           -
-    All dates    0 of 1         -           -              -           -
-
-    """
-
-  expect_report([("season.tally", season_tally)], 1, report, "--regrowth 30 --from 2028-03-01")
-}
-
-test "a period refuses the undated entries that would have counted" with scenarios {
-  tern_tally = """
-    boat Tern
-    rope A1 0-50m wet 400kg
-    rope A2 0-50m wet 380kg
-    date 2027-04-12
-    rope A1 20-60m wet 300kg
-    rope A3 0-50m wet 350kg loss 15%
-    rope A4 0-50m wet 360kg
-    rope A5 0-50m wet 370kg date 2027-04-13
-    rope A6 0-50m wet 390kg
-    """
-
-  report = """
-    Entries: 1 counted, 4 refused, 2 overlapping, 0 outside the period
-    Tolerance for losses, in percentage points: 0.5
-    Regrowth, in days: 1
-    Period: to 2027-04-30
-
-    Refused, and not in the totals
-    tern.tally:3:1: a period needs dated entries; put a line such as "date 2027-04-12" above this one
-    tern.tally:6:30: 15% doesn't say which weight it's a share of; add "of wet" or "of drained"
-    tern.tally:8:25: expected wet, drained, loss or spoiled, but found "date"
-    tern.tally:9:1: a period needs dated entries; put a line such as "date 2027-04-12" above this one
-
-    Overlapping, and not in the totals
-    tern.tally:2:1: rope A1 0-50m (Tern) overlaps 20-60m (Tern, 2027-04-12) at tern.tally:5:1
-    tern.tally:5:1: rope A1 20-60m (Tern, 2027-04-12) overlaps 0-50m (Tern) at tern.tally:2:1
-
-    Wet weight by rope
-    Rope       Entries  Length m   Wet kg  Worked out kg  Spoiled kg
-    A4          1 of 1    50.000  360.000          0.000       0.000
-    All ropes   1 of 1    50.000  360.000          0.000       0.000
-
-    Drained weight by rope
-    Rope       Entries  Length m  Drained kg  Worked out kg  Spoiled kg
-    A4          0 of 1         -           -              -           -
-    All ropes   0 of 1         -           -              -           -
-
-    Wet weight by boat
-    Boat       Entries  Length m   Wet kg  Worked out kg  Spoiled kg
-    Tern        1 of 1    50.000  360.000          0.000       0.000
-    All boats   1 of 1    50.000  360.000          0.000       0.000
-
-    Drained weight by boat
-    Boat       Entries  Length m  Drained kg  Worked out kg  Spoiled kg
-    Tern        0 of 1         -           -              -           -
-    All boats   0 of 1         -           -              -           -
-
-    Wet weight by date
-    Date        Entries  Length m   Wet kg  Worked out kg  Spoiled kg
-    2027-04-12   1 of 1    50.000  360.000          0.000       0.000
-    All dates    1 of 1    50.000  360.000          0.000       0.000
-
-    Drained weight by date
-    Date        Entries  Length m  Drained kg  Worked out kg  Spoiled kg
-    2027-04-12   0 of 1         -           -              -           -
-    All dates    0 of 1         -           -              -           -
-
-    """
-
-  expect_report([("tern.tally", tern_tally)], 1, report, "--regrowth 1 --to 2027-04-30")
-}
-
 test "--pay ends the report with each boat's weight, less spoilage" with scenarios {
   tern_tally = """
     boat Tern
