@@ -1,6 +1,7 @@
 // These tests run the real main on a simulated machine, to try its options, files and exit codes.
 // Those in runs/ do the same for the rules about tallies.
 import server/scenarios { CommandResult, run_command, start_command }
+import ./runs/helpers { expect_whole_report, places_in }
 
 const tern: Str = embed "../examples/tern.tally"
 const sea_otter: Str = embed "../examples/sea-otter.tally"
@@ -64,6 +65,22 @@ test "a file that's named twice doesn't count twice" with scenarios {
   })
 }
 
+test "a file may mix its line ends or lack the last, and has no boat from the file before"
+    with scenarios {
+  with_tool(() => {
+    scenarios.write_file(
+      "tern.tally",
+      "\u{feff}boat Tern\r\nrope A1 0-50m wet 400kg # torn\u{2028}"
+        + "rope A2 0-50m wet 300kg\rrope A\u{200b}3 0-50m wet 200kg\n",
+    )
+
+    scenarios.write_file("skua.tally", "rope B1 0-50m wet 100kg")
+    run = run_command("--pay tern.tally skua.tally")
+    expect places_in(run.stdout, "Refused") == ["tern.tally:4", "skua.tally:1"]
+    expect_whole_report(run, "line-ends", exit_code: 1)
+  })
+}
+
 test "an empty tally has nothing to total" with scenarios {
   with_tool(() => {
     expect run_command("", input: "") == CommandResult {
@@ -83,6 +100,20 @@ test "there's no report if a file is missing or the totals don't fit" with scena
 
     huge = "0-1m wet 9000000000000t"
     expect run_command("", input: "boat Tern\nrope A {huge}\nrope B {huge}")
+      == CommandResult { exit_code: 2, stderr: "longline: the figures are too large to add up\n" }
+  })
+}
+
+test "a run with no report prints none of its pay or its refusals" with scenarios {
+  with_tool(() => {
+    scenarios.write_file("tern.tally", "boat Tern\nrope A1 0-50m wet 400kg\n")
+    expect run_command("--pay tern.tally skua.tally") == CommandResult {
+      exit_code: 2,
+      stderr: "longline: \"skua.tally\": no such file or folder\n",
+    }
+
+    huge = "0-1m wet 9000000000000t"
+    expect run_command("--pay", input: "boat Tern\nrope A1 {huge}\nrope A2 {huge}\nrope A3\n")
       == CommandResult { exit_code: 2, stderr: "longline: the figures are too large to add up\n" }
   })
 }

@@ -59,3 +59,26 @@ test "two boats aren't paid as one for a comma or a point in the number after #"
     == ["Gull: 400.000 kg drained", "Skua: 300.000 kg drained", "All boats: 700.000 kg drained"]
   expect_whole_report(run, "number-in-boat-comment", exit_code: 1)
 }
+
+test "a boat line is refused at its first fault" with scenarios {
+  input = """
+    boat Tern rope A1 0-50m wet 4kg
+    boat Tern ｒｏｐｅ A1
+    boat Tern loss 15%
+    boat Tern 2T™
+    boat Tern 400kg 2027-04-12
+    boat Tern date 400kg
+    boat ? # 2
+    boat Tern # 2 # late
+    boat Old Rope
+    boat Tern ｄａｔｅ 13
+    boat Skua ２０２７-０４-１３
+    boat Tern # 1,000 # late
+    """
+
+  run = run_tool(input: input)
+
+  // The last four lines name boats.
+  expect places_in(run.stdout, "Refused") == List.filled_by(8, at => "stdin:{at + 1}")
+  expect_whole_report(run, "boat-faults", exit_code: 1)
+}

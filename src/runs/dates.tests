@@ -65,3 +65,35 @@ test "a bad date line is refused, and leaves the entries below it undated" with 
   ]
   expect_whole_report(run, "bad-dates", exit_code: 1)
 }
+
+test "a refused line ends the date or the boat only if it may have been meant to" with scenarios {
+  input = """
+    date 2027-04-12
+    rope Update 0-50m wet 1kg
+    boat Tern
+    rope A1 0-50m wet 100kg
+    date 2027-04-13
+    rope Update 50-90m wet 20kg
+    rope A2 0-50m wet 4kg Skua
+    rope A3 0-50m wet 300kg
+    rope A4 0-50m wet 4kg boat Skua
+    date 2027-04-14
+    rope A5 0-50m wet 2kg
+    boat Skua
+    rope A6 0-50m wet 600kg
+    spoiled: 10% of wet
+    boat Skua
+    rope A7 0-50m wet 700kg
+    """
+
+  run = run_tool("--pay", input: input)
+  expect places_in(run.stdout, "Refused")
+    == ["stdin:2", "stdin:7", "stdin:9", "stdin:11", "stdin:14"]
+  expect weights(run.stdout, "Wet weight by date") == [
+    ("2027-04-13", "320.000"),
+    ("2027-04-14", "600.000"),
+    ("Undated", "800.000"),
+    ("All dates", "1,720.000"),
+  ]
+  expect_whole_report(run, "doubts", exit_code: 1)
+}

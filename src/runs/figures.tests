@@ -71,3 +71,42 @@ test "a wrong word after a percentage's of is refused at that word" with scenari
   ]
   expect_whole_report(run, "word-after-of", exit_code: 1)
 }
+
+test "a loss is refused just beyond the tolerance, and the reason shows that it's beyond"
+    with scenarios {
+  input = """
+    boat Tern
+    rope A1 0-50m wet 100kg drained 80kg loss 21% of wet
+    rope A2 0-50m wet 100kg drained 80kg loss 21.001% of wet
+    rope A3 0-50m wet 100kg drained 80kg loss 25% of wet
+    rope A4 0-50m wet 1219kg drained 963kg loss 20% of wet
+    rope A5 0-50m wet 2381kg drained 1881kg loss 22% of wet
+    """
+
+  run = run_tool("--tolerance 1", input: input)
+  refusals = section(run.stdout, "Refused")
+  expect refusals[0]
+    == "stdin:3:38: the loss is given as 21.001% of wet, but the weights make it 20%"
+  expect refusals[3]
+    == "stdin:6:41: the loss is given as 22% of wet, but the weights make it just under 21%"
+  expect_whole_report(run, "tolerance", exit_code: 1)
+}
+
+test "no entry counts if its figures can't be right" with scenarios {
+  input = """
+    boat Tern
+    rope A1 0-50m wet 0kg
+    rope A2 0-50m wet 300kg drained 301kg
+    rope A3 0-50m drained 80kg loss 100% of wet
+    rope A4 0-50m wet 80kg spoiled 101% of wet
+    rope A5 0-50m wet 80kg spoiled 5% of drained
+    rope A6 0-50m wet 80kg wet 80kg
+    rope A7 50-0m wet 80kg
+    rope A8 0-50m wet 1,200kg
+    rope A9 0-50m
+    """
+
+  run = run_tool("--pay", input: input)
+  expect run.stdout.lines()[0] == "Entries: 0 counted, 9 refused, 0 overlapping"
+  expect_whole_report(run, "impossible-figures", exit_code: 1)
+}
