@@ -5,18 +5,19 @@ import ./notation { Field, Span, WrittenEntry }
 import ./reconcile { Crop, Tolerance }
 import ./words { Mistake, Word, Words }
 
+// What a refused line puts in doubt.
+pub data Doubts {
+  date: Bool = false,         // It may have been meant to change the date for the entries below.
+  boat: Bool = false,         // It may have been meant to change their boat.
+  entry_above: Bool = false,  // It may be the rest of the entry above it.
+}
+
+pub data Refused { mistake: Mistake, doubts: Doubts }
+
 // An entry that makes sense by itself, and has no boat or date yet.
 pub data Cut { column: Int, rope: Name, span: Span, crop: Crop }
 
-pub type Line =
-  | blank
-  | boat(Name)
-  | date(Date)
-  | cut(Cut)
-  | bad_cut(Mistake)
-  | maybe_date(Mistake)   // This is a bad cut that may have been meant to give a date.
-  | maybe_boat(Mistake)   // This was refused too, and may have been meant to give a boat or a date.
-  | stray_field(Mistake)  // This is like maybe_boat, but may be the rest of the entry above.
+pub type Line = blank | boat(Name) | date(Date) | cut(Cut) | refused(Refused)
 
 pub fn read(line: Words, tolerance: Tolerance) -> Line {
   proved require line.at == 0
@@ -40,25 +41,23 @@ pub fn read(line: Words, tolerance: Tolerance) -> Line {
       and notation.date_at(line.all, 1) is not none)
   claim if result is :date(date) { notation.date_at(line.all, 1) == date }
 
-  // Any other line leaves the boat as it was only if it starts with "rope", and either is a sound
-  // entry or doesn't mention a boat.
-  claim if result is :cut(_) | :bad_cut(_) | :maybe_date(_) { line.all[0].lower == "rope" }
-  claim if result is :bad_cut(_) | :maybe_date(_) {
-    every word in line.all { not word.lower.contains("boat") }
+  // Any other line leaves the boat as it was exactly when it starts with "rope", and either is a
+  // sound entry or doesn't mention a boat.
+  claim if result is :cut(_) { line.all[0].lower == "rope" }
+  claim if result is :refused(refused) {
+    refused.doubts.boat
+      == (line.all[0].lower != "rope" or line.all.any(word => word.lower.contains("boat")))
   }
 
-  // A bad cut leaves the date as it was exactly when it doesn't mention one.
-  claim if result is :bad_cut(_) | :maybe_date(_) {
-    (result is :maybe_date(_)) == line.all.any(word => word.lower.contains("date"))
+  // A refused line puts the date in doubt exactly when it mentions one, or puts the boat in doubt.
+  claim if result is :refused(refused) {
+    refused.doubts.date
+      == (refused.doubts.boat or line.all.any(word => word.lower.contains("date")))
   }
 
-  // No other refused line holds out the entries below it.
-  claim if result is :maybe_boat(_) {
-    line.all[0].lower != "rope" or line.all.any(word => word.lower.contains("boat"))
-  }
-
-  // A line is a stray field exactly when it starts with the name of one, whatever follows.
-  claim (result is :stray_field(_))
+  // A line is refused as the rest of an entry exactly when it starts with the name of a field,
+  // whatever follows.
+  claim (result is :refused(refused) and refused.doubts.entry_above)
     == (line.all.first() is some(word) and word.lower[..] is "wet" | "drained" | "loss" | "spoiled")
 
   // An entry's line is accepted if it can be read and its figures are sound, and only then. It
@@ -86,19 +85,23 @@ pub fn read(line: Words, tolerance: Tolerance) -> Line {
 
   first = line.all.first() else return :blank
   understand(line, first, tolerance) catch mistake {
-    if Field.from_name(first.lower) is not none { return :stray_field(mistake) }
-    if may_have_named_boat(line) { return :maybe_boat(mistake) }
-    if line.mentions("date") { :maybe_date(mistake) } else { :bad_cut(mistake) }
+    :refused(Refused { mistake, doubts: doubts_about(line, first) })
   }
 }
 
-// The entries below a line such as "baot Tern" mustn't go to the boat that was named above it.
-fn may_have_named_boat(line: Words) -> Bool {
-  line.all.first()?.lower != "rope" or line.mentions("boat")
+fn doubts_about(line: Words, first: Word) -> Doubts {
+  // The entries below a line such as "baot Tern" mustn't go to the boat that was named above it.
+  boat = first.lower != "rope" or line.mentions("boat")
+  Doubts {
+    date: boat or line.mentions("date"),
+    boat,
+    entry_above: Field.from_name(first.lower) is not none,
+  }
 }
 
-// The rope's name is the only word of a sound entry that could.
-pub fn Cut.mentions_date(self) -> Bool { @rope.text.lower_ascii().contains("date") }
+// What a cut puts in doubt if the lines around it get it refused. Its line is a sound entry, so it
+// wasn't meant to name a boat, and only its rope's name can mention a date.
+pub fn Cut.doubts(self) -> Doubts { Doubts { date: @rope.text.lower_ascii().contains("date") } }
 
 fn understand(line: Words, first: Word, tolerance: Tolerance) -> Line {
   line.check_readable()

@@ -1,6 +1,6 @@
 // Reads whole tally files into entries that make sense by themselves, and refusals for the rest.
 import ./dates { Date }
-import ./lines { Cut, Line }
+import ./lines { Cut, Doubts, Line, Refused }
 import ./names { Name }
 import ./notation { Span }
 import ./reconcile { Crop, Tolerance }
@@ -18,9 +18,6 @@ pub data Refusal { place: Place, reason: Text }
 
 // Both lists are in the order of the files and their lines.
 pub data Tally { entries: List<Entry> = [], refusals: List<Refusal> = [], file_count: Int = 0 }
-
-// Whose entries are being read.
-type Boat = not_named | named(Name) | in_doubt(since_line: Int)
 
 pub fn Tally.add_file(edit self, file: Str, contents: [u8], tolerance: Tolerance) {
   // Earlier files lose nothing, and have no say in this one's boats or dates.
@@ -81,73 +78,71 @@ fn credit(file: Str, file_index: Int, take all: List<Line>) -> Tally {
 
   spec given = all
   wraps = List.filled_by(all.size, at => wrapped_onto(all, at))
-  var tally = Tally {}, boat = Boat.not_named, date: Date? = none
+  var tally = Tally {}, in_force = InForce {}
   for index, line in take all {
     invariant every i in 0..given.size {
       mentions(tally, i + 1) == if i < index { due(given[i]) } else { 0 }
     }
 
-    invariant match boat {
+    invariant match in_force.boat {
       :named(name) => boat_in_force(given, index) == name
       else => boat_in_force(given, index) is none
     }
 
-    invariant date == date_in_force(given, index)
+    invariant in_force.date == date_in_force(given, index)
 
     number = index + 1
-    match take line {
-      :blank => {}
-      :boat(name) => boat = :named(name)
-      :date(day) => date = day
-      :cut(cut) => {
-        if boat is not :named(_) and cut.mentions_date() { date = none }
-        place = Place { file, file_index, line: number, column: cut.column }
-        match boat {
-          :named(_) if wraps[index] is some(later) => {
-            reason = "this entry may go on at line {later + 1}; put it all on one line"
-            tally.refusals.push(Refusal { place, reason })
-          }
-          :named(name) => {
-            Cut { rope, span, crop, .. } = take cut
-            tally.entries.push(Entry { place, boat: name, date, rope, span, crop })
-          }
-          :not_named => tally.refusals.push(Refusal { place, reason: no_boat_yet })
-          :in_doubt(since) => {
-            reason = "the boat is unknown, since line {since} may have been meant to change it"
-            tally.refusals.push(Refusal { place, reason })
-          }
+    {
+      match take line {
+        :blank => {}
+        :boat(name) => in_force.boat = :named(name)
+        :date(date) => in_force.date = date
+        :cut(cut) => {
+          place = Place { file, file_index, line: number, column: cut.column }
+          tally.entries.push(in_force.entry_for(cut, place, wraps[index]))
         }
+        :refused(refused) => fail refused
       }
-      :bad_cut(mistake) => tally.refusals.push(refusal_of(file, file_index, number, mistake))
-      :maybe_date(mistake) => {
-        tally.refusals.push(refusal_of(file, file_index, number, mistake))
-        date = none
-      }
-      :maybe_boat(mistake) | :stray_field(mistake) => {
-        tally.refusals.push(refusal_of(file, file_index, number, mistake))
-        boat = :in_doubt(number)
-        date = none
-      }
+    } catch Refused { mistake, doubts } {
+      place = Place { file, file_index, line: number, column: mistake.column }
+      tally.refusals.push(Refusal { place, reason: mistake.reason })
+      in_force.put_in_doubt(doubts, number)
     }
   }
 
   tally
 }
 
+// The boat and the date that the lines so far give to the next entry.
+data InForce { boat: Boat = :not_named, date: Date? = none }
+type Boat = not_named | named(Name) | in_doubt(since_line: Int)
+
+fn InForce.put_in_doubt(edit self, doubts: Doubts, line: Int) {
+  if doubts.boat { @boat = :in_doubt(line) }
+  if doubts.date { @date = none }
+}
+
+// Refuses a cut that has no boat, or that may go on at the line whose index is `wrap`.
+fn InForce.entry_for(self, take cut: Cut, take place: Place, wrap: Int?) -> Entry {
+  reason: Text = match (@boat, wrap) {
+    (:named(boat), none) => {
+      Cut { rope, span, crop, .. } = take cut
+      return Entry { place, boat, date: @date, rope, span, crop }
+    }
+    (:named(_), some(later)) => "this entry may go on at line {later + 1}; put it all on one line"
+    (:not_named, _) => `no boat is named yet; put a line such as "boat Tern" above this one`
+    (:in_doubt(since), _) =>
+      "the boat is unknown, since line {since} may have been meant to change it"
+  }
+
+  fail Refused { mistake: Mistake { column: cut.column, reason }, doubts: cut.doubts() }
+}
+
 // Where the cut at `at` may go on, as it does if an email has wrapped its line.
 fn wrapped_onto(all: [Line], at: Size) -> Int? {
   if all[at] is not :cut(_) { return none }
   later = at + 1 + try all[at + 1..].find_where(line => line is not :blank)
-  if all[later] is :stray_field(_) { later } else { none }
-}
-
-const no_boat_yet = `no boat is named yet; put a line such as "boat Tern" above this one`
-
-fn refusal_of(file: Str, file_index: Int, line: Int, mistake: Mistake) -> Refusal {
-  Refusal {
-    place: Place { file, file_index, line, column: mistake.column },
-    reason: mistake.reason,
-  }
+  if all[later] is :refused(refused) and refused.doubts.entry_above { later } else { none }
 }
 
 // The rest of this file defines the terms of the claims.
@@ -167,27 +162,32 @@ spec fn boat_in_force(all: [Line], at: Int) -> Name? {
 
   match try all.get(at - 1) {
     :boat(name) => name
-    :maybe_boat(_) | :stray_field(_) => none
-    :blank | :date(_) | :cut(_) | :bad_cut(_) | :maybe_date(_) => boat_in_force(all, at - 1)
+    :refused(refused) if refused.doubts.boat => none
+    :blank | :date(_) | :cut(_) | :refused(_) => boat_in_force(all, at - 1)
   }
 }
 
-// Likewise for the date. A cut that has no boat is a refused line too.
+// Likewise for the date.
 spec fn date_in_force(all: [Line], at: Int) -> Date? {
   decreases at
 
   match try all.get(at - 1) {
     :date(date) => date
-    :maybe_boat(_) | :stray_field(_) | :maybe_date(_) => none
-    :cut(cut) if cut.mentions_date() and boat_in_force(all, at - 1) is none => none
-    :blank | :boat(_) | :cut(_) | :bad_cut(_) => date_in_force(all, at - 1)
+    :refused(refused) if refused.doubts.date => none
+    :cut(cut) if cut.doubts().date and is_cut_refused(all, at - 1) => none
+    :blank | :boat(_) | :cut(_) | :refused(_) => date_in_force(all, at - 1)
   }
+}
+
+spec fn is_cut_refused(all: [Line], at: Int) -> Bool {
+  boat_in_force(all, at) is none or may_go_on(all, at)
 }
 
 // Whether `later` is the next line after `at` that has any words, and starts with a field.
 spec fn may_go_on_at(all: [Line], at: Int, later: Int) -> Bool {
   0 <= at < later < all.size
-    and all[later] is :stray_field(_)
+    and all[later] is :refused(refused)
+    and refused.doubts.entry_above
     and every between in at + 1..later { all[between] is :blank }
 }
 
@@ -212,10 +212,9 @@ spec fn is_explained(refusal: Refusal, file: Str, all: [Line]) -> Bool {
   at = refusal.place.line - 1
   line = all.get(at) else return false
   refusal.place.file == file and match line {
-    :bad_cut(mistake) | :maybe_date(mistake) | :maybe_boat(mistake) | :stray_field(mistake) =>
+    :refused(Refused { mistake, .. }) =>
       refusal.place.column == mistake.column and refusal.reason == mistake.reason
-    :cut(cut) =>
-      refusal.place.column == cut.column and (boat_in_force(all, at) is none or may_go_on(all, at))
+    :cut(cut) => refusal.place.column == cut.column and is_cut_refused(all, at)
     :blank | :boat(_) | :date(_) => false
   }
 }
