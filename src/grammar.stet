@@ -95,7 +95,7 @@ spec fn names_field(all: [Word], at: Int, field: Field) -> Bool {
 }
 
 // Whether `figures` has, in `field`, just what's written at `at`.
-spec fn is_figure_at(all: [Word], at: Int, field: Field, figures: Figures) -> Bool {
+spec fn is_kept_in_field(all: [Word], at: Int, field: Field, figures: Figures) -> Bool {
   match field {
     :wet => is_weight_at(all, at, figures.wet)
     :drained => is_weight_at(all, at, figures.drained)
@@ -172,7 +172,7 @@ pub spec fn is_entry(all: [Word], at: Int) -> Bool {
 }
 
 // Whether a span, a weight or a percentage is written at `at`, even an ambiguous one.
-pub spec fn has_figure(all: [Word], at: Int) -> Bool {
+pub spec fn is_well_written_figure(all: [Word], at: Int) -> Bool {
   span_at(all, at) is not none
     or grams_at(all, at) is not none
     or (all.get(at) is some(word) and word.lower.has('%'))

@@ -30,7 +30,7 @@ pub fn read(line: Words, tolerance: Tolerance) -> Line {
     line.all[0].lower == "boat"
       and name == Name(:boat, boat_on(line))
       and name.text == line.all[1..].map(word => word.text).join(" ")
-      and every i in 1..line.all.size { not notation.has_figure(line.all, i) }
+      and every i in 1..line.all.size { not notation.is_well_written_figure(line.all, i) }
       and every i in 1..line.all.size { not dates.has_form(line.all[i].text) }
   }
 

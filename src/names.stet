@@ -101,24 +101,6 @@ fn with_plain_numbers(text: Str) -> Text {
   plain
 }
 
-// Whether a boat's comment may be meant as its number. "1,000", "12-34" and "2 # late" may, but not
-// "06:30" or "3 crew".
-pub fn may_be_number(comment: Str) -> Bool {
-  if is_one_number(comment.cut('#').0) { return true }
-  if comment.chars.any(c => unicode.is_letter(c)) { return false }
-  chars = unicode.nfkc(comment).char_list()
-  has_time = any i in 1..chars.size - 1 {
-    unicode.is_digit(chars[i - 1]) and chars[i] == ':' and unicode.is_digit(chars[i + 1])
-  }
-
-  chars.any(c => unicode.is_digit(c)) and not has_time
-}
-
-fn is_one_number(text: Str) -> Bool {
-  key = Name(:boat, text).key
-  not key.is_empty() and key.chars.all(c => unicode.is_digit(c))
-}
-
 // A ditto mark or a "?" names nothing.
 pub fn has_letter_or_digit(text: Str) -> Bool {
   text.chars.any(c => unicode.is_letter(c) or unicode.is_digit(c))

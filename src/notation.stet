@@ -5,13 +5,13 @@
 //   rope A1 0-50m wet 400kg drained 340kg loss 15% of wet spoiled 4% of drained
 //
 // Whether an entry's figures make sense together is left to the reconcile module.
-part grammar
+part boat_line, grammar
 
 import unicode
 import ./dates { Date }
-import ./names
+import ./names { Name }
 import ./units { Basis, Kg, Metres, Percent }
-import ./words { Mistake, Word, Words }
+import ./words { Comment, Mistake, Word, Words }
 
 // Distances along a rope.
 pub data Span { start: Metres, end: Metres } where 0 <= start < end
@@ -32,101 +32,6 @@ pub data Figures {
 
 // `columns` says where each field that was given begins.
 pub data WrittenEntry { rope: Text, span: Span, figures: Figures, columns: Map<Field, Int> }
-
-// Reads what follows the word "boat". A name may have any number of words, so care is needed that
-// an entry or a date on the same line doesn't vanish into it.
-pub fn read_boat(edit line: Words) -> Text {
-  // Nothing that an entry could have as its span, a weight or a percentage is taken for a name.
-  claim if succeeds {
-    every i in old line.at..line.all.size { not has_figure(line.all, i) }
-  }
-
-  // Nor is anything that's written like a date.
-  claim if succeeds {
-    every i in old line.at..line.all.size { not dates.has_form(line.all[i].text) }
-  }
-
-  // Nor is a word that starts with a digit, if it follows the word "date".
-  claim if succeeds {
-    every i in old line.at + 1..line.all.size { not is_number_after_date(line.all, i) }
-  }
-
-  // The name is all of the rest of the line.
-  claim if succeeds {
-    result == line.all[old line.at..].map(word => word.text).join(" ")
-  }
-
-  first = line.at
-  plain = line.all.map(word => word.plain())
-  var parts = List<Text>()
-  loop {
-    invariant parts == line.all[first..line.at].map(word => word.text)
-    invariant every i in first..line.at { not has_figure(line.all, i) }
-    invariant every i in first..line.at { not dates.has_form(line.all[i].text) }
-    invariant every i in first + 1..line.at + 1 { not is_number_after_date(line.all, i) }
-
-    at = line.at
-    word = read_name(edit line, "the boat's name")
-    parts.push(word.text)
-    if plain[at].lower == "rope" and parts.size > 1 and line.at < line.all.size {
-      fail word.mistake("an entry needs a line of its own")
-    }
-
-    if dates.has_form(word.text) { fail word.mistake(date_in_name) }
-    if word.lower == "date" and line.all.get(line.at) is some(next) and starts_with_digit(next) {
-      fail next.mistake(date_in_name)
-    }
-
-    // Making a word plain can also hide a unit, since "2T™" becomes "2TTM".
-    if is_figure(line.all, at) or is_figure(plain, at) {
-      fail word.mistake("a boat's name can't hold a span or a weight; start a line with \"rope\"")
-    }
-
-    if line.at == line.all.size { break }
-  }
-
-  name = parts.join(" ")
-  if not names.has_letter_or_digit(name) { fail line.all[first].unexpected("the boat's name") }
-
-  // Otherwise "Tern # 1" and "Tern # 2" would be one boat.
-  if line.comment is some(comment) and names.may_be_number(comment.text) {
-    fail Mistake { column: comment.column, reason: number_or_comment }
-  }
-
-  name
-}
-
-const date_in_name = "a date needs a line of its own"
-
-const number_or_comment =
-  "this could be the boat's number or a comment; take out the space after #, or add a word"
-
-fn starts_with_digit(word: Word) -> Bool {
-  word.text.chars.first() is some(first) and unicode.is_digit(first)
-}
-
-// Whether a word looks like a span or a weight, even one that's badly written. A plain number
-// doesn't, since "Tern 2" and "N-45-T" are names.
-fn is_figure(all: [Word], at: Size) -> Bool {
-  claim if grams_at(all, at) is not none or span_at(all, at) is not none { result }
-
-  word = all[at].lower
-  follows_weight = at > 0 and Basis.from_name(leading_letters(all[at - 1].lower)) is not none
-  is_before_unit = all.get(at + 1) is some(next) and starts_with_unit(next.lower)
-  (follows_weight and word.bytes.first() is some('0'..='9'))
-    or (is_before_unit and word.bytes.last() is some('0'..='9'))
-    or any i in 0..word.size { word[i].is_digit() and starts_with_unit(word[i + 1..]) }
-}
-
-fn starts_with_unit(text: Str) -> Bool {
-  claim if text == "m" or text == "kg" or text == "t" { result }
-
-  leading_letters(text) is "m" | "kg" | "t"
-}
-
-fn leading_letters(text: Str) -> Str {
-  unicode.split_prefix_where(text, c => unicode.is_letter(c)).0
-}
 
 // Reads what follows the word "date".
 pub fn read_date(edit line: Words) -> Date {
@@ -167,7 +72,9 @@ pub fn read_entry(edit line: Words) -> WrittenEntry {
   claim if succeeds {
     every field: Field {
       every i in old line.at + 1..line.all.size {
-        if names_field(line.all, i, field) { is_figure_at(line.all, i + 1, field, result.figures) }
+        if names_field(line.all, i, field) {
+          is_kept_in_field(line.all, i + 1, field, result.figures)
+        }
       }
     }
   }
@@ -201,7 +108,7 @@ pub fn read_entry(edit line: Words) -> WrittenEntry {
 
     invariant every field: Field {
       every i in start + 1..line.at {
-        if names_field(all, i, field) { is_figure_at(all, i + 1, field, figures) }
+        if names_field(all, i, field) { is_kept_in_field(all, i + 1, field, figures) }
       }
     }
 
