@@ -1,3 +1,5 @@
+import ./samples { Digits, with_digits }
+
 test "case, punctuation, padding and the form of a character don't make another name" {
   (first, second) = each(
     ("A1", "a1"),
@@ -16,7 +18,7 @@ test "case, punctuation, padding and the form of a character don't make another 
 
 expect Name(:boat, "Sea Otter").key == Name(:boat, "sea-otter").key
 
-test "other letters or digits, or other gaps between them, do" {
+test "other letters or digits, or other gaps between them, make another name" {
   (first, second) = each(
     ("A1", "A10"),
     ("A11", "A101"),
@@ -36,23 +38,9 @@ test "other letters or digits, or other gaps between them, do" {
 type Number = Int where 0 <= it <= 120
 type Width = Int where 1 <= it <= 4
 
-table Digits | zero: Int {
-  ascii      | 0x30
-  arabic     | 0x660
-  bengali    | 0x9e6
-  full_width | 0xff10
-}
-
 data Style { width: Width, digits: Digits, has_dash: Bool }
 
-fn Style.write(self, number: Number) -> Text {
-  var text = ""
-  for digit in number.zero_pad(@width).bytes {
-    text.push_char(Char.of(u32(@digits.zero + Int(digit) - 0x30)) else panic("not a digit"))
-  }
-
-  text
-}
+fn Style.write(self, number: Number) -> Text { with_digits(number.zero_pad(@width), @digits.text) }
 
 // A rope of site A has a row, and may have a place in it.
 fn Style.key(self, kind: Kind, row: Number, place: Number?) -> Text {

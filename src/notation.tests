@@ -1,19 +1,26 @@
-fn entry(text: Str) -> WrittenEntry {
+import ./samples { Digits, with_digits }
+
+fn read_after<T>(keyword: Str, text: Str, reader: fn(edit Words) -> T fails Mistake) -> T {
   var line = Words(text)
-  expect line.accept("rope")
-  read_entry(edit line)
+  expect line.accept(keyword)
+  reader(edit line)
 }
 
-fn mistake_in(text: Str) -> Text {
-  _ = entry(text) catch e { return "{e.column}: {e.reason}" }
+fn entry(text: Str) -> WrittenEntry { read_after("rope", text, read_entry) }
+fn boat(text: Str) -> Text { read_after("boat", text, read_boat) }
+
+// The mistake in a boat line or an entry, as "column: reason", or else "accepted".
+fn verdict_on(text: Str) -> Text {
+  {
+    if text.starts_with("boat") { _ = boat(text) } else { _ = entry(text) }
+  } catch e {
+    return "{e.column}: {e.reason}"
+  }
+
   "accepted"
 }
 
-fn boat(text: Str) -> Text {
-  var line = Words(text)
-  expect line.accept("boat")
-  read_boat(edit line)
-}
+// Boat lines
 
 expect boat("boat  Sea   Otter # Ann's") == "Sea Otter"
 expect boat("boat Old Rope") == "Old Rope"
@@ -49,25 +56,14 @@ test "a boat's name may have numbers, and words of the notation" {
   expect boat("boat {name}") == name
 }
 
-// `digits` are those for 0 to 9.
 fn rewritten(text: Str, digits: Str, has_wide_letters: Bool) -> Text {
-  var other = ""
+  var lettered = ""
   for byte in text.bytes {
-    if byte.is_digit() {
-      other.push_char(digits.char_list()[Int(byte) - 0x30])
-    } else if byte.is_letter() and has_wide_letters {
-      other.push_char(Char.of(u32(byte) + 0xfee0) else panic("not a letter"))
-    } else {
-      other.push(byte)
-    }
+    offset: u32 = if byte.is_letter() and has_wide_letters { 0xfee0 } else { 0 }
+    lettered.push_char(Char.of(u32(byte) + offset) else panic("not a letter"))
   }
 
-  other
-}
-
-fn verdict_on_boat(name: Str) -> Text {
-  _ = boat("boat {name}") catch e { return "{e.column}: {e.reason}" }
-  "accepted"
+  with_digits(lettered, digits)
 }
 
 // Unicode gives each script's digits in order, from 0.
@@ -94,7 +90,7 @@ test "no script's digits hide a span or a weight in a boat's name" {
     ] {
       for has_wide_letters in [false, true] {
         written = rewritten(name, digits, has_wide_letters)
-        expect (written, verdict_on_boat(written)) == (written, verdict_on_boat(name))
+        expect (written, verdict_on("boat {written}")) == (written, verdict_on("boat {name}"))
       }
     }
   }
@@ -112,12 +108,6 @@ table NameWord | text: Str {
   ordinal      | "4th"
 }
 
-table Digits | text: Str {
-  ascii      | "0123456789"
-  full_width | "０１２３４５６７８９"
-  arabic     | "٠١٢٣٤٥٦٧٨٩"
-}
-
 data Written { word: NameWord, digits: Digits, has_wide_letters: Bool }
 type WrittenName = List<Written> where 1 <= it.size <= 4
 
@@ -125,19 +115,8 @@ test "a boat's name gets the verdict that it would in ASCII, however its words a
   name: WrittenName,
 ) {
   mixed = name.map(part => rewritten(part.word.text, part.digits.text, part.has_wide_letters))
-  expect verdict_on_boat(mixed.join(" "))
-    == verdict_on_boat(name.map(part => part.word.text).join(" "))
-}
-
-test "an entry's own figures have to be ASCII" {
-  (text, column) = each(
-    ("rope A1 ０-５０m wet 400kg", 9),
-    ("rope A1 0-50m wet ٤٠٠kg", 19),
-    ("rope A1 0-50m wet 400ｋｇ", 19),
-    ("rope A1 0-50m wet 400kg loss １５% of wet", 30),
-  )
-
-  expect entry(text) fails Mistake { column, .. }
+  ascii = name.map(part => part.word.text)
+  expect verdict_on("boat {mixed.join(" ")}") == verdict_on("boat {ascii.join(" ")}")
 }
 
 test "a date isn't taken for a part of a boat's name, even if it's no real day" {
@@ -155,7 +134,7 @@ test "a date isn't taken for a part of a boat's name, even if it's no real day" 
   expect boat(text) fails Mistake { column, reason: "a date needs a line of its own" }
 }
 
-test "nor is a word that starts with a digit, if it follows the word date" {
+test "in a boat's name, a word that starts with a digit can't follow the word date" {
   keyword = each("date", "Date", "DATE")
   day = each("13/04/2027", "13 April", "2", "13th", "１３/04", "١٣", "400kg", "15%")
   (before, column) = each(("boat", 11), ("boat Skua", 16), ("boat Date Palm", 21))
@@ -165,7 +144,7 @@ test "nor is a word that starts with a digit, if it follows the word date" {
   }
 }
 
-test "a name may have the word date anywhere else" {
+test "a boat's name may have the word date if no digit comes next" {
   name = each("Blind Date", "Date", "2 Date", "Date Palm 2", "Update 2", "Blind Date #2", "Date A2")
   expect boat("boat {name} # 13 April") == name
 }
@@ -174,6 +153,8 @@ test "a name that only comes close to a date is a name" {
   name = each("Skua 2027", "Skua 2027-04", "Skua 2027-4-12", "Skua 027-04-12", "Skua 2027-04-1x")
   expect boat("boat {name} # on 2027-04-12") == name
 }
+
+// Entries
 
 test "an entry is read whatever its order, case and spacing" {
   read = entry(
@@ -194,10 +175,21 @@ test "an entry is read whatever its order, case and spacing" {
   }
 }
 
+test "an entry's own figures have to be ASCII" {
+  (text, column) = each(
+    ("rope A1 ０-５０m wet 400kg", 9),
+    ("rope A1 0-50m wet ٤٠٠kg", 19),
+    ("rope A1 0-50m wet 400ｋｇ", 19),
+    ("rope A1 0-50m wet 400kg loss １５% of wet", 30),
+  )
+
+  expect entry(text) fails Mistake { column, .. }
+}
+
 test "a percentage has to say which weight it's a share of" {
   field = each("loss   ", "spoiled")
   rest = each("", "of", "wet", "wet 400kg", "drained", "# of wet", "of # wet")
-  expect mistake_in("rope A1 0-50m {field} 15% {rest}")
+  expect verdict_on("rope A1 0-50m {field} 15% {rest}")
     == `23: 15% doesn't say which weight it's a share of; add "of wet" or "of drained"`
 }
 
@@ -210,7 +202,7 @@ test "a wrong word after of is pointed at, and quoted as it was written" {
   }
 
   for word in wrong {
-    expect mistake_in("{start}{word}{rest}")
+    expect verdict_on("{start}{word}{rest}")
       == "{start.char_count() + 1}: expected \"wet\" or \"drained\", but found \"{word}\""
   }
 }
@@ -239,7 +231,7 @@ test "each mistake has its column and its reason" {
     ),
   )
 
-  expect mistake_in(text) == expected
+  expect verdict_on(text) == expected
 }
 
 // Each of these has an N where a number of kilograms or metres goes.
@@ -262,18 +254,18 @@ test "a point that marks thousands is refused just where a comma is" (
   with_comma = (1000 * thousands + rest).with_commas()
   with_point = with_comma.replace(",", ".")
   for line in places_for_a_number {
-    quoted = mistake_in(line.replace("N", with_comma)).cut_last(':').0.replace(",", ".")
-    expect mistake_in(line.replace("N", with_point))
+    quoted = verdict_on(line.replace("N", with_comma)).cut_last(':').0.replace(",", ".")
+    expect verdict_on(line.replace("N", with_point))
       == "{quoted}: the point may mark thousands; leave it out, or use at most two decimals"
   }
 }
 
-test "a number of any other shape is read" {
+test "a number whose point can't mark thousands is read" {
   whole = each("0", "00", "01", "012", "1", "99", "100", "1200")
   decimals = each(".2", ".25", ".250", ".2500")
   if decimals == ".250" and whole is "1" | "99" { return }
   for line in places_for_a_number {
-    expect mistake_in(line.replace("N", "{whole}{decimals}")) == "accepted"
+    expect verdict_on(line.replace("N", "{whole}{decimals}")) == "accepted"
   }
 }
 
