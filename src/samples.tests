@@ -1,4 +1,5 @@
 // The characters that tests of several modules write names and numbers with.
+import unicode
 
 // Each script's digits, from 0 to 9.
 pub table Digits | text: Str {
@@ -16,4 +17,15 @@ pub fn with_digits(text: Str, digits: Str) -> Text {
   }
 
   other
+}
+
+// All of Unicode's punctuation but %, which no name may have.
+pub fn punctuation() -> List<Char> {
+  var marks = List<Char>()
+  for code in 0..0x2_0000 {
+    c = Char.of(u32(code)) else continue
+    if c != '%' and unicode.category(c).label.starts_with("P") { marks.push(c) }
+  }
+
+  marks
 }
