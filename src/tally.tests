@@ -2,6 +2,8 @@ import unicode
 import ./samples { punctuation }
 import ./units { Kg }
 
+pub const any_cut = "rope A1 0-5m wet 4kg"
+
 pub fn read_files(files: [Str]) -> Tally {
   var tally = Tally {}
   for index, text in files { tally.add_file("f{index + 1}", text, 0.5) }
@@ -15,6 +17,12 @@ fn Tally.credits(self) -> List<Text> {
 fn Tally.reasons(self) -> List<Text> {
   @refusals.map(refusal => "{refusal.place} {refusal.reason}")
 }
+
+fn Tally.datings(self) -> List<Text> {
+  @entries.map(entry => "{entry.boat.text} {entry.date?.text() else "undated"}")
+}
+
+// Whose entry it is
 
 test "an entry belongs to the boat above it, whatever ends the lines" {
   lines: List<Text> = [
@@ -56,8 +64,8 @@ test "a boat doesn't carry over to the next file" {
     == [`f2:1:1 no boat is named yet; put a line such as "boat Tern" above this one`]
 }
 
-test "entries below a spoiled boat line don't go to the boat before it" {
-  spoiled = each(
+test "entries below a bad boat line don't go to the boat before it" {
+  bad_line = each(
     "baot Skua",
     "boat",
     "boat: Skua",
@@ -69,12 +77,60 @@ test "entries below a spoiled boat line don't go to the boat before it" {
   )
 
   tally =
-    read_files(["boat Tern\n{spoiled}\nrope A1 0-5m wet 4kg\nboat Puffin\nrope A2 0-5m wet 4kg"])
+    read_files(["boat Tern\n{bad_line}\nrope A1 0-5m wet 4kg\nboat Puffin\nrope A2 0-5m wet 4kg"])
 
   expect tally.credits() == ["f1:5:1 Puffin A2"]
   expect tally.reasons()[1..]
     == ["f1:3:1 the boat is unknown, since line 2 may have been meant to change it"]
 }
+
+// This takes two slips, and can't be told from a note with no # before it. See NOTES.md.
+test "a stray word after an entry is refused, but isn't taken for a change of boat" {
+  tally = read_files(["boat Tern\nrope A1 0-5m wet 111kg Skua\nrope B1 0-5m wet 222kg"])
+  expect tally.reasons() == [`f1:2:24 expected wet, drained, loss or spoiled, but found "Skua"`]
+  expect tally.credits() == ["f1:3:1 Tern B1"]
+}
+
+// Each weight says whose it is, so that it can be found after the damage.
+const two_boats = """
+  boat Tern
+  rope A1 0-5m wet 111kg
+  boat Skua
+  rope B1 0-5m wet 222kg
+  rope B2 0-5m wet 333kg
+  """
+
+// Checks that each weight that's still written is listed as refused, or else is in an entry that
+// isn't the other boat's.
+fn expect_no_harm(text: Str) {
+  tally = read_files([text])
+  for index, line in text.lines() {
+    for (weight, other_boat) in [(111, "Skua"), (222, "Tern"), (333, "Tern")] {
+      if not line.contains(" {weight}kg") { continue }
+      if tally.refusals.any(refusal => refusal.place.line == index + 1) { continue }
+      entry = tally.entries.first_where(entry => entry.crop.wet?.weight == Kg(weight))
+      expect (text, entry is some(found) and found.boat.text != other_boat) == (text, true)
+    }
+  }
+}
+
+test "no slip of one character loses a weight or gives it to the other boat" {
+  for at in 0..two_boats.size {
+    for slip in ["", " ", "\n", "x", "1", ":", ",", "%", "\u{200b}"] {
+      expect_no_harm(two_boats[..at] + slip + two_boats[at..])
+      expect_no_harm(two_boats[..at] + slip + two_boats[at + 1..])
+    }
+  }
+}
+
+test "leaving out one word never loses a weight or gives it to the other boat" {
+  words = two_boats.replace("\n", " \n ").split(' ').list()
+  for left_out in 0..words.size {
+    expect_no_harm(words[..left_out].join(" ") + " " + words[left_out + 1..].join(" "))
+  }
+}
+
+// A comment on a boat line
 
 test "a boat's number isn't dropped as a comment" {
   tally = read_files(["boat Tern # 1\nrope A1 0-5m wet 4kg\nboat Tern # 2\nrope B1 0-5m wet 4kg"])
@@ -155,12 +211,14 @@ test "a second # doesn't hide a boat's number" {
   expect is_refused_as_number(each("2 # late", "2 # 06:30", "(2)#late", "# 2", "1,000 # 2"))
 }
 
-test "any other comment leaves a boat's name alone" {
+test "a comment that can't be a number leaves a boat's name alone" {
   comment =
     each("#", "# late", "# 3 crew", "# trip 2", "# 06:30", "# on 2027-01-06", "# 2nd", "# ?")
   tally = read_files(["boat Tern {comment}\nrope A1 0-5m wet 4kg # 2"])
   expect (tally.credits(), tally.reasons()) == (["f1:2:1 Tern A1"], [])
 }
+
+// Where a comment ends, and what it may hide
 
 test "bytes that aren't UTF-8 only matter outside a comment" {
   var tally = Tally {}
@@ -186,76 +244,6 @@ test "a comment doesn't hide the mark where another file was joined on" {
     "f1:2:7 this word has a character that's invisible or isn't UTF-8",
     "f1:3:1 the boat is unknown, since line 2 may have been meant to change it",
   ]
-}
-
-// Each weight says whose it is, so that it can be found after the damage.
-const two_boats = """
-  boat Tern
-  rope A1 0-5m wet 111kg
-  boat Skua
-  rope B1 0-5m wet 222kg
-  rope B2 0-5m wet 333kg
-  """
-
-// Checks that each weight that's still written is listed as refused, or else is in an entry that
-// isn't the other boat's.
-fn expect_no_harm(text: Str) {
-  tally = read_files([text])
-  for index, line in text.lines() {
-    for (weight, other_boat) in [(111, "Skua"), (222, "Tern"), (333, "Tern")] {
-      if not line.contains(" {weight}kg") { continue }
-      if tally.refusals.any(refusal => refusal.place.line == index + 1) { continue }
-      entry = tally.entries.first_where(entry => entry.crop.wet?.weight == Kg(weight))
-      expect (text, entry is some(found) and found.boat.text != other_boat) == (text, true)
-    }
-  }
-}
-
-test "no slip of one character loses a weight or gives it to the other boat" {
-  for at in 0..two_boats.size {
-    for slip in ["", " ", "\n", "x", "1", ":", ",", "%", "\u{200b}"] {
-      expect_no_harm(two_boats[..at] + slip + two_boats[at..])
-      expect_no_harm(two_boats[..at] + slip + two_boats[at + 1..])
-    }
-  }
-}
-
-test "nor does leaving out one word" {
-  words = two_boats.replace("\n", " \n ").split(' ').list()
-  for left_out in 0..words.size {
-    expect_no_harm(words[..left_out].join(" ") + " " + words[left_out + 1..].join(" "))
-  }
-}
-
-test "wherever an entry is wrapped, no part of it is accepted" {
-  words = each(
-    "rope A1 0-50m wet 400kg drained 340kg loss 15% of wet spoiled 4% of drained",
-    "rope A1 0-50 m DRAINED 340 kg Spoiled 40 % of wet Loss 15 % of wet Wet 0.4 t",
-  )
-    .words()
-    .list()
-
-  gap = each("\n", "\r\n\t", " # note\n\n# more\n  ", "\u{2028}\u{feff}")
-  for at in 1..words.size {
-    text = "boat Tern\n{words[..at].join(" ")}{gap}{words[at..].join(" ")}"
-    expect (text, read_files([text]).credits()) == (text, [])
-  }
-}
-
-test "a wrapped entry with no boat keeps that reason" {
-  expect read_files(["{any_cut}\nloss 5% of wet"]).reasons()[0]
-    == `f1:1:1 no boat is named yet; put a line such as "boat Tern" above this one`
-}
-
-test "any other line leaves the entry above it alone" {
-  next = each(
-    "spoiled: 40% of wet",
-    "and spoiled 40% of wet",
-    "40% of wet",
-    "# wet",
-    "date 2027-04-12\nwet",
-  )
-  expect read_files(["boat Tern\n{any_cut}\n{next}"]).credits() == ["f1:2:1 Tern A1"]
 }
 
 // Each of these is two_boats with a comment, and only `mark` between that and the next line.
@@ -300,18 +288,40 @@ test "a comment never hides that a file was joined or damaged" {
   }
 }
 
-// This takes two slips, and can't be told from a note with no # before it. See NOTES.md.
-test "a stray word after an entry is refused, but isn't taken for a change of boat" {
-  tally = read_files(["boat Tern\nrope A1 0-5m wet 111kg Skua\nrope B1 0-5m wet 222kg"])
-  expect tally.reasons() == [`f1:2:24 expected wet, drained, loss or spoiled, but found "Skua"`]
-  expect tally.credits() == ["f1:3:1 Tern B1"]
+// Wrapped entries
+
+test "wherever an entry is wrapped, no part of it is accepted" {
+  words = each(
+    "rope A1 0-50m wet 400kg drained 340kg loss 15% of wet spoiled 4% of drained",
+    "rope A1 0-50 m DRAINED 340 kg Spoiled 40 % of wet Loss 15 % of wet Wet 0.4 t",
+  )
+    .words()
+    .list()
+
+  gap = each("\n", "\r\n\t", " # note\n\n# more\n  ", "\u{2028}\u{feff}")
+  for at in 1..words.size {
+    text = "boat Tern\n{words[..at].join(" ")}{gap}{words[at..].join(" ")}"
+    expect (text, read_files([text]).credits()) == (text, [])
+  }
 }
 
-fn Tally.datings(self) -> List<Text> {
-  @entries.map(entry => "{entry.boat.text} {entry.date?.text() else "undated"}")
+test "a wrapped entry with no boat keeps that reason" {
+  expect read_files(["{any_cut}\nloss 5% of wet"]).reasons()[0]
+    == `f1:1:1 no boat is named yet; put a line such as "boat Tern" above this one`
 }
 
-pub const any_cut = "rope A1 0-5m wet 4kg"
+test "a line that doesn't start with a field leaves the entry above it alone" {
+  next = each(
+    "spoiled: 40% of wet",
+    "and spoiled 40% of wet",
+    "40% of wet",
+    "# wet",
+    "date 2027-04-12\nwet",
+  )
+  expect read_files(["boat Tern\n{any_cut}\n{next}"]).credits() == ["f1:2:1 Tern A1"]
+}
+
+// Dates
 
 test "a date holds until the next one in its file, whatever the boat" {
   tally = read_files([
