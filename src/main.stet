@@ -60,13 +60,14 @@ fn main() -> u8 {
 
   period = options.period()
   outcome = periods.settle(all, options.regrowth, period)
-  text = report.write(
-    outcome,
-    options.tolerance,
-    options.regrowth,
+  settings = report.Settings {
+    tolerance: options.tolerance,
+    regrowth: options.regrowth,
     period,
     shows_pay: options.pay,
-  ) catch totals.TooLarge(_) {
+  }
+
+  text = report.write(outcome, settings) catch totals.TooLarge(_) {
     return io.report(no_report, "longline: the figures are too large to add up")
   }
 

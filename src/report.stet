@@ -5,44 +5,42 @@ import ./dates { Days }
 import ./overlaps { Overlap }
 import ./periods { Outcome, Period }
 import ./reconcile { Tolerance }
-import ./tally { Entry }
+import ./tally { Entry, Refusal }
 import ./totals { Breakdown, Grouping, Total, Totals }
 import ./units { Basis }
 
-pub fn write(
-  outcome: Outcome,
+// What the user asked for.
+pub data Settings {
   tolerance: Tolerance,
-  regrowth: Days?,
-  period: Period?,
-  shows_pay: Bool,
-) -> Text {
-  var report = "Entries: {summary(outcome, period)}\n"
-  report.add("Tolerance for losses, in percentage points: {units.short(tolerance)}\n")
-  if regrowth is some(days) { report.add("Regrowth, in days: {days}\n") }
-  if period is some(days) { report.add("Period:{ends_of(days)}\n") }
+  regrowth: Days? = none,
+  period: Period? = none,
+  shows_pay: Bool = false,
+}
 
-  if not outcome.refusals.is_empty() { report.add("\nRefused, and not in the totals\n") }
-  for refusal in outcome.refusals { report.add("{refusal.place}: {refusal.reason}\n") }
+pub fn write(outcome: Outcome, settings: Settings) -> Text {
+  var report = heading(outcome, settings)
+  add_refusals(edit report, outcome.refusals)
+  add_overlaps(edit report, outcome.held_out)
 
-  if not outcome.held_out.is_empty() { report.add("\nOverlapping, and not in the totals\n") }
-  for overlap in outcome.held_out { report.add("{describe(overlap)}\n") }
-
-  if outcome.counted.is_empty() { return report }
-  var pay = ""
-  for grouping in Grouping.all {
-    if grouping is :date and outcome.counted.all(entry => entry.date is none) { continue }
-    breakdown = totals.breakdown(outcome.counted, grouping)
-    for basis in Basis.all {
-      var rows = breakdown.rows.map(group => row(group.label.text(), group.totals.on(basis)))
-      rows.push(row("All {grouping.name}s", breakdown.all.on(basis)))
-      report.add("\n{titled_table(rows, grouping, basis)}")
-    }
-
-    if shows_pay and grouping is :boat { pay = "\n{weights_to_pay(breakdown)}" }
+  counted = outcome.counted
+  if counted.is_empty() { return report }
+  add_tables(edit report, totals.breakdown(counted, :rope), :rope)
+  boats = totals.breakdown(counted, :boat)
+  add_tables(edit report, boats, :boat)
+  if counted.any(entry => entry.date is not none) {
+    add_tables(edit report, totals.breakdown(counted, :date), :date)
   }
 
-  report.add(pay)
+  if settings.shows_pay { add_pay(edit report, boats) }
   report
+}
+
+fn heading(outcome: Outcome, settings: Settings) -> Text {
+  var text = "Entries: {summary(outcome, settings.period)}\n"
+  text.add("Tolerance for losses, in percentage points: {units.short(settings.tolerance)}\n")
+  if settings.regrowth is some(days) { text.add("Regrowth, in days: {days}\n") }
+  if settings.period is some(period) { text.add("Period: {ends_of(period)}\n") }
+  text
 }
 
 pub fn summary(outcome: Outcome, period: Period?) -> Text {
@@ -52,8 +50,20 @@ pub fn summary(outcome: Outcome, period: Period?) -> Text {
 }
 
 fn ends_of(period: Period) -> Text {
-  (period.first.map(date => " from {date}") else "")
-    + (period.last.map(date => " to {date}") else "")
+  var ends = List<Text>()
+  if period.first is some(date) { ends.push("from {date}") }
+  if period.last is some(date) { ends.push("to {date}") }
+  ends.join(" ")
+}
+
+fn add_refusals(edit report: Text, refusals: [Refusal]) {
+  if not refusals.is_empty() { report.add("\nRefused, and not in the totals\n") }
+  for refusal in refusals { report.add("{refusal.place}: {refusal.reason}\n") }
+}
+
+fn add_overlaps(edit report: Text, held_out: [Overlap]) {
+  if not held_out.is_empty() { report.add("\nOverlapping, and not in the totals\n") }
+  for overlap in held_out { report.add("{describe(overlap)}\n") }
 }
 
 fn describe(overlap: Overlap) -> Text {
@@ -65,6 +75,15 @@ fn describe(overlap: Overlap) -> Text {
 fn cut(entry: Entry) -> Text {
   dated = entry.date.map(date => ", {date}") else ""
   "{units.short(entry.span.start)}-{units.short(entry.span.end)}m ({entry.boat.text}{dated})"
+}
+
+// Adds the wet table, and then the drained one.
+fn add_tables(edit report: Text, breakdown: Breakdown, grouping: Grouping) {
+  for basis in Basis.all {
+    var rows = breakdown.rows.map(group => row(group.label.text(), group.totals.on(basis)))
+    rows.push(row("All {grouping.name}s", breakdown.all.on(basis)))
+    report.add("\n{titled_table(rows, grouping, basis)}")
+  }
 }
 
 fn titled_table(take rows: List<List<Text>>, grouping: Grouping, basis: Basis) -> Text {
@@ -92,10 +111,10 @@ fn row(name: Str, total: Total) -> List<Text> {
   ]
 }
 
-fn weights_to_pay(boats: Breakdown) -> Text {
-  var text = "Weight to pay for\n"
-  for boat in boats.rows { text.add("{boat.label}: {payable(boat.totals)}\n") }
-  text + "All boats: {payable(boats.all)}\n"
+fn add_pay(edit report: Text, boats: Breakdown) {
+  report.add("\nWeight to pay for\n")
+  for boat in boats.rows { report.add("{boat.label}: {payable(boat.totals)}\n") }
+  report.add("All boats: {payable(boats.all)}\n")
 }
 
 // If some entries are paid wet and others drained, there are two sums, which mustn't be added.

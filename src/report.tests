@@ -167,7 +167,8 @@ test "the report agrees with a plain model" (cuts: List<Cut>, tolerance: Points)
   var tally = Tally {}
   tally.add_file("f", cuts.map(cut => cut.written()).join(""), Tolerance(tolerance))
   outcome = periods.settle(tally, none, none)
-  report = write(outcome, Tolerance(tolerance), none, none, shows_pay: false)
+  settings = Settings { tolerance: Tolerance(tolerance) }
+  report = write(outcome, settings)
   var sections = List<Text>()
   for section in report.split_text("\n\n") { sections.push(section) }
 
@@ -190,6 +191,5 @@ test "the report agrees with a plain model" (cuts: List<Cut>, tolerance: Points)
 
   tables = sections.filter(text => text.contains(" weight by ")).join("\n")
   expect tables.lines().map(line => line.words().list().join(" ")) == model_tables(counted)
-  expect write(outcome, Tolerance(tolerance), none, none, shows_pay: true)
-    == report + model_pay(counted)
+  expect write(outcome, Settings { ..settings, shows_pay: true }) == report + model_pay(counted)
 }
