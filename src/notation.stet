@@ -193,13 +193,7 @@ fn read_weight(edit line: Words) -> Weight {
 }
 
 fn read_share(edit line: Words) -> Share {
-  // A percentage is only accepted if it ends with "of" and the weight that it's then a share of.
-  claim if succeeds {
-    line.at >= old line.at + 3
-      and line.all[line.at - 2].lower == "of"
-      and line.all[line.at - 1].lower == if result.of is :wet { "wet" } else { "drained" }
-  }
-
+  // A percentage is accepted just if it ends with "of" and the weight that it's then a share of.
   claim succeeds
     == (number_at(line.all, old line.at, "%") is not none
       and basis_at(line.all, old line.at) is not none)

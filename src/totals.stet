@@ -1,4 +1,5 @@
-// Adds up entries by rope, by boat and by date, on one basis at a time.
+// Adds up entries by rope, by boat and by date, on one basis at a time. It also works out the
+// weight to pay for, which is a column of the same sums.
 part proofs/totals
 
 import ./dates { Date }
@@ -196,47 +197,37 @@ fn natural_order(name: Str) -> List<(Int, List<u8>)> {
 
 // The rest of this file is the rules for pay, and the terms of the claims.
 
-// A boat's line pays for as many entries as the boat has, and the last line for as many as there
-// are. So none is left out for want of a weight, or paid both wet and drained.
-pub proof fn each_entry_is_paid_once(entries: [Entry]) {
+// Each entry is paid for once and no spoilage is, on each boat's line and on the line for all
+// boats.
+pub proof fn boats_are_paid_fairly(entries: [Entry]) {
   claim if breakdown(entries, :boat) returns boats {
-    pays_each_once(boats.all, entries)
-      and every row in boats.rows { pays_each_once(row.totals, entries_of_boat(row, entries)) }
+    pays_fairly(boats.all, entries)
+      and every row in boats.rows { pays_fairly(row.totals, entries_of_boat(row, entries)) }
   }
 
   if breakdown(entries, :boat) returns boats {
     totals_pay_fairly(boats.all, entries)
-    prove every row in boats.rows { pays_each_once(row.totals, entries_of_boat(row, entries)) } by {
+    prove every row in boats.rows { pays_fairly(row.totals, entries_of_boat(row, entries)) } by {
       totals_pay_fairly(row.totals, entries_of_boat(row, entries))
     }
   }
 }
 
-// No line pays for more than the part of its entries' weight that's known not to be spoiled.
-pub proof fn no_spoilage_is_paid(entries: [Entry]) {
-  claim if breakdown(entries, :boat) returns boats {
-    pays_no_spoilage(boats.all, entries)
-      and every row in boats.rows { pays_no_spoilage(row.totals, entries_of_boat(row, entries)) }
-  }
-
-  if breakdown(entries, :boat) returns boats {
-    totals_pay_fairly(boats.all, entries)
-    prove every row in boats.rows {
-      pays_no_spoilage(row.totals, entries_of_boat(row, entries))
-    } by {
-      totals_pay_fairly(row.totals, entries_of_boat(row, entries))
-    }
-  }
+spec fn pays_fairly(totals: Totals, entries: [Entry]) -> Bool {
+  pays_each_once(totals, entries) and pays_no_spoilage(totals, entries)
 }
 
 spec fn entries_of_boat(row: Row, entries: [Entry]) -> [Entry] {
   entries.filter(entry => key_in(entry, :boat) == row.label.key())
 }
 
+// A line pays for as many entries as it covers. So none is left out for want of a weight, or paid
+// both wet and drained.
 spec fn pays_each_once(totals: Totals, entries: [Entry]) -> Bool {
   totals.wet.paid_entries + totals.drained.paid_entries == entries.size
 }
 
+// A line pays for no more than the part of its entries' weight that's known not to be spoiled.
 spec fn pays_no_spoilage(totals: Totals, entries: [Entry]) -> Bool {
   totals.wet.payable.units <= entries.sum(entry => unspoiled(entry, :wet))
     and totals.drained.payable.units <= entries.sum(entry => unspoiled(entry, :drained))
