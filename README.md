@@ -17,7 +17,7 @@ written.
 
 Name all of the season's files, and give the week and the time that a rope takes to regrow:
 
-    tmp/main --pay --regrowth 30 --from 2027-04-12 --to 2027-04-18 season/*.tally
+    tmp/main --pay --regrowth 30 --from 2027-04-12 --to 2027-04-18 examples/season/*.tally
 
 The report begins like this, and its tables cover just that week:
 
@@ -29,9 +29,9 @@ The report begins like this, and its tables cover just that week:
 It ends with the weight to pay each boat for:
 
     Weight to pay for
-    Skua: 700.000 kg drained
+    Skua: 630.000 kg drained
     Tern: 360.000 kg drained
-    All boats: 1,060.000 kg drained
+    All boats: 990.000 kg drained
 
 - **`--pay`** adds those lines, if any entry counts. An entry that gives spoilage, even 0%, is paid
   on the weight that the spoilage is a share of, less the spoilage to the nearest gram. Any other is

@@ -2,12 +2,12 @@ Entries: 4 counted, 2 refused, 2 overlapping
 Tolerance for losses, in percentage points: 0.5
 
 Refused, and not in the totals
-tern.tally:6:49: 15% doesn't say which weight it's a share of; add "of wet" or "of drained"
-sea-otter.tally:5:46: the loss is given as 25% of wet, but the weights make it 20%; was "of drained" meant?
+examples/tern.tally:6:49: 15% doesn't say which weight it's a share of; add "of wet" or "of drained"
+examples/sea-otter.tally:5:46: the loss is given as 25% of wet, but the weights make it 20%; was "of drained" meant?
 
 Overlapping, and not in the totals
-tern.tally:5:1: rope B1 0-60m (Tern) overlaps 55-100m (Sea Otter) at sea-otter.tally:4:1
-sea-otter.tally:4:1: rope B1 55-100m (Sea Otter) overlaps 0-60m (Tern) at tern.tally:5:1
+examples/tern.tally:5:1: rope B1 0-60m (Tern) overlaps 55-100m (Sea Otter) at examples/sea-otter.tally:4:1
+examples/sea-otter.tally:4:1: rope B1 55-100m (Sea Otter) overlaps 0-60m (Tern) at examples/tern.tally:5:1
 
 Wet weight by rope
 Rope       Entries  Length m     Wet kg  Worked out kg  Spoiled kg

@@ -3,18 +3,39 @@
 import server/scenarios { CommandResult, run_command, start_command }
 import ./runs/helpers { expect_whole_report, places_in }
 
+const readme: Str = embed "../README.md"
 const tern: Str = embed "../examples/tern.tally"
 const sea_otter: Str = embed "../examples/sea-otter.tally"
 const example_report: Str = embed "../examples/report.txt"
+const season = embed "../examples/season/"
 
 pub fn with_tool(scene: fn()) {
-  files = [("tern.tally", tern.bytes), ("sea-otter.tally", sea_otter.bytes)]
+  files = [("examples/tern.tally", tern.bytes), ("examples/sea-otter.tally", sea_otter.bytes)]
   scenarios.run(main, autostart: false, files: files, scene)
+}
+
+// Whether README.md has these lines as an indented block of their own.
+fn readme_shows(lines: Str) -> Bool {
+  readme.contains("\n\n    {lines.trim().replace("\n", "\n    ")}\n\n")
+}
+
+test "the week's pay in README.md runs as it's shown" with scenarios {
+  options = "--pay --regrowth 30 --from 2027-04-12 --to 2027-04-18"
+  expect readme_shows("tmp/main {options} examples/season/*.tally")
+  with_tool(() => {
+    for (name, tally) in season { scenarios.write_file(name, tally) }
+    run = run_command("{options} {season.map(((name, _)) => "{name}").join(" ")}")
+    expect (run.exit_code, run.stderr) == (0, "")
+
+    sections = run.stdout.split_text("\n\n").list()
+    expect readme_shows(sections[0])
+    expect readme_shows(sections[sections.size - 1])
+  })
 }
 
 test "the example tallies give the example report" with scenarios {
   with_tool(() => {
-    expect run_command("tern.tally sea-otter.tally") == CommandResult {
+    expect run_command("examples/tern.tally examples/sea-otter.tally") == CommandResult {
       exit_code: 1,
       stdout: example_report,
       stderr: "longline: some entries were left out: 4 counted, 2 refused, 2 overlapping\n",
@@ -60,7 +81,7 @@ test "a bad value for an option gives no report, and names the option" with scen
 
 test "a file that's named twice doesn't count twice" with scenarios {
   with_tool(() => {
-    expect run_command("tern.tally tern.tally").stdout
+    expect run_command("examples/tern.tally examples/tern.tally").stdout
       .starts_with("Entries: 0 counted, 2 refused, 6 overlapping\n")
   })
 }
@@ -95,7 +116,7 @@ test "an empty tally has nothing to total" with scenarios {
 
 test "there's no report if a file is missing or the totals don't fit" with scenarios {
   with_tool(() => {
-    expect run_command("tern.tally x")
+    expect run_command("examples/tern.tally x")
       == CommandResult { exit_code: 2, stderr: "longline: \"x\": no such file or folder\n" }
 
     huge = "0-1m wet 9000000000000t"
@@ -120,7 +141,7 @@ test "a run with no report prints none of its pay or its refusals" with scenario
 
 test "a reader that goes away ends the tool with 141" with scenarios {
   with_tool(() => {
-    process = start_command("tern.tally")
+    process = start_command("examples/tern.tally")
     process.close_output()
     expect process.wait_for_exit(1m) == 141
   })
