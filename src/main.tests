@@ -1,7 +1,7 @@
 // These tests run the real main on a simulated machine, to try its options, files and exit codes.
 // Those in runs/ do the same for the rules about tallies.
 import server/scenarios { CommandResult, run_command, start_command }
-import ./runs/helpers { expect_whole_report, places_in }
+import ./runs/helpers { expect_whole_report, places_in, section }
 
 const readme: Str = embed "../README.md"
 const tern: Str = embed "../examples/tern.tally"
@@ -136,6 +136,17 @@ test "a run with no report prints none of its pay or its refusals" with scenario
     huge = "0-1m wet 9000000000000t"
     expect run_command("--pay", input: "boat Tern\nrope A1 {huge}\nrope A2 {huge}\nrope A3\n")
       == CommandResult { exit_code: 2, stderr: "longline: the figures are too large to add up\n" }
+  })
+}
+
+test "pay has the limits that README.md gives" with scenarios {
+  tally = "boat All boats\nrope A1 0-50m wet 01.200kg\nboat Tern\nrope A2 0-50m wet 120.000kg\n"
+  with_tool(() => {
+    scenarios.write_file("named.tally", tally)
+    run = run_command("--pay named.tally", input: "boat Skua\nrope B1 0-50m wet 400kg\n")
+    expect run.exit_code == 0
+    expect section(run.stdout, "Weight to pay for")
+      == ["All boats: 1.200 kg wet", "Tern: 120.000 kg wet", "All boats: 121.200 kg wet"]
   })
 }
 
