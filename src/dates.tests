@@ -23,7 +23,7 @@ test "just the real days of 2000 to 2099 are read, each a day after the last, an
   expect days_so_far == day_count
 }
 
-test "no other form is read" {
+test "a date is only read if it's written like 2027-04-12" {
   text = each(
     "",
     "12/04/2027",

@@ -73,7 +73,10 @@ fn ModelCut.meets(self, other: ModelCut, regrowth: Small?) -> Bool {
 }
 
 // A partner is the earlier cut that reaches furthest, or else the first later one.
-test "it agrees with comparing every pair" (cuts: List<ModelCut>, regrowth: Small?) {
+test "the search for overlaps agrees with comparing every pair" (
+  cuts: List<ModelCut>,
+  regrowth: Small?,
+) {
   order = List.filled_by(cuts.size, i => i).sorted_by(i => (cuts[i].is_rope_b, cuts[i].start))
   var counted = List<Text>(), held = List<Text>()
   for at, i in order {

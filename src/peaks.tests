@@ -16,7 +16,10 @@ test "a day is near another until it's a whole gap away" {
 type EarlyDay = Int where 0 <= it <= 800
 type Gap = Int where 1 <= it <= 500
 
-test "it agrees with a search of every value" (items: List<(EarlyDay?, Int)>, gap: Gap?) {
+test "finding a peak agrees with a search of every value" (
+  items: List<(EarlyDay?, Int)>,
+  gap: Gap?,
+) {
   var peaks = empty<Int>()
   for at, (day, value) in items {
     near = items[..at].filter(((other, _)) => match (day, other, gap) {
